@@ -1,0 +1,174 @@
+// A week in a valley, a minute at a time. Only `ring` and `tick` can change one.
+import ./clock { TimeOfDay, minutes_per_day, time_of_day }
+import ./land
+import ./valley { Bell, Peal, Valley }
+
+pub const days_per_week = 7
+pub const minutes_per_week = days_per_week * minutes_per_day
+
+// The noons are together if they're all within this many minutes of each other at midnight.
+pub const close_enough = 30
+
+pub type Minute = Int where 0 <= it <= minutes_per_week
+pub type Outcome = undecided | together | apart
+
+// A keeper heard a bell, and that village's noon went from `before` to `after`.
+pub data Nudge { village: Int, bell: Bell, heard_at: Minute, before: TimeOfDay, after: TimeOfDay }
+
+data Arrival { village: Int, peal: Peal }
+
+pub type Week {
+  pub readonly valley: Valley,
+  pub readonly noons: List<TimeOfDay>,
+  pub readonly now: Minute = 0,
+  pub readonly peals: List<Peal> = [],
+  pub readonly nudges: List<Nudge> = [],
+  // How far apart the noons were at each midnight so far.
+  pub readonly nightly_spreads: List<Int> = [],
+  pub readonly outcome: Outcome = :undecided,
+}
+  claim @noons.size == @valley.villages.size
+  claim every peal in @peals { peal.rung_at <= @now }
+  // The tower is never rung twice in one day, however many days it was silent before.
+  claim every later, b in @peals {
+    every a in @peals[..later] {
+      if a.bell == :tower and b.bell == :tower { day_of(a.rung_at) != day_of(b.rung_at) }
+    }
+  }
+  claim if @outcome == :undecided { @now < minutes_per_week }
+  claim if @outcome == :apart { @now == minutes_per_week }
+  claim if @outcome == :together {
+    every a in @noons {
+      every b in @noons { clock.distance(a, b) <= close_enough }
+    }
+  }
+
+pub fn day_of(minute: Int) -> Int { minute / minutes_per_day }
+
+pub fn Week.new(valley: Valley) -> Week {
+  Week { valley, noons: valley.villages.map(village => village.first_noon) }
+}
+
+pub fn Week.time(self) -> TimeOfDay { time_of_day(@now) }
+
+pub fn Week.spread(self) -> Int { clock.span_of(@noons).length }
+
+// When the tower was rung on a day, if it was.
+pub fn Week.ring_on(self, day: Int) -> TimeOfDay? {
+  peal = try @peals.first_where(peal => peal.bell == :tower and day_of(peal.rung_at) == day)
+  time_of_day(peal.rung_at)
+}
+
+pub fn Week.can_ring(self) -> Bool { @outcome == :undecided and @ring_on(day_of(@now)) is none }
+
+// Returns false if today's ring has been used, or if the week is over.
+pub fn Week.ring(edit self) -> Bool {
+  spec midnight = (old @now) - (old @now) % minutes_per_day
+  spec is_used = any peal in old @peals { peal.bell == :tower and peal.rung_at >= midnight }
+  claim result == (@outcome == :undecided and not is_used)
+  claim if result {
+    @peals == old @peals + [Peal { bell: :tower, from: @valley.tower, rung_at: @now }]
+  }
+
+  claim if not result { identical(self, old self) }
+
+  // Ringing makes a sound, and moves no clock by itself.
+  claim identical(self, Week { ..old self, peals: @peals })
+
+  if not @can_ring() { return false }
+  @peals.push(Peal { bell: :tower, from: @valley.tower, rung_at: @now })
+  true
+}
+
+// Lets one minute pass.
+pub fn Week.tick(edit self) {
+  claim @valley == old @valley
+  claim if old @outcome == :undecided { @now == old @now + 1 } else { identical(self, old self) }
+
+  // A keeper adjusts only when a sound arrives, and only toward the nearer noon.
+  claim every i, village in @valley.villages {
+    @noons[i] == (old @noons)[i]
+      or any peal in old @peals { @valley.is_arriving(peal, village.place, @now) }
+  }
+
+  claim every i, noon in @noons { clock.is_toward((old @noons)[i], noon, @time()) }
+
+  // Time passing neither rings the tower nor forgets that it was rung.
+  claim @peals.size >= old @peals.size and @peals[..old @peals.size] == old @peals
+  claim every peal in @peals[old @peals.size..] { peal.bell != :tower }
+
+  if @outcome != :undecided { return }
+  @now += 1
+  @nudges.append(heed(arrivals(@valley, @peals, @now), edit @noons, @now))
+  @peals.append(noon_peals(@valley, @noons, @now))
+  if @now % minutes_per_day == 0 {
+    spread = clock.span_of(@noons).length
+    @nightly_spreads.push(spread)
+    @outcome = verdict(spread, @now)
+  }
+}
+
+fn verdict(spread: Int, midnight: Minute) -> Outcome {
+  if spread <= close_enough { return :together }
+  if midnight == minutes_per_week { :apart } else { :undecided }
+}
+
+fn arrivals(valley: Valley, peals: [Peal], now: Minute) -> List<Arrival> {
+  claim every arrival in result {
+    0 <= arrival.village < valley.villages.size
+      and peals.has(arrival.peal)
+      and valley.is_arriving(arrival.peal, valley.villages[arrival.village].place, now)
+  }
+
+  var found = List<Arrival>()
+  for peal in peals {
+    if now - peal.rung_at > land.longest_flight { continue }
+    for i, village in valley.villages {
+      if valley.is_arriving(peal, village.place, now) { found.push(Arrival { village: i, peal }) }
+    }
+  }
+
+  found
+}
+
+fn heed(arrived: [Arrival], edit noons: List<TimeOfDay>, now: Minute) -> List<Nudge> {
+  proved require every arrival in arrived { 0 <= arrival.village < noons.size }
+  claim noons.size == old noons.size
+  claim every i, noon in noons {
+    noon == (old noons)[i] or any arrival in arrived { arrival.village == i }
+  }
+
+  claim every i, noon in noons { clock.is_toward((old noons)[i], noon, time_of_day(now)) }
+
+  var nudges = List<Nudge>()
+  for arrival in arrived {
+    (village, bell) = (arrival.village, arrival.peal.bell)
+    before = noons[village]
+    after = clock.nudged(before, time_of_day(now), bell.loudness())
+    noons[village] = after
+    nudges.push(Nudge { village, bell, heard_at: now, before, after })
+  }
+
+  nudges
+}
+
+fn noon_peals(valley: Valley, noons: [TimeOfDay], now: Minute) -> List<Peal> {
+  claim every peal in result { peal.bell != :tower and peal.rung_at == now }
+
+  var peals = List<Peal>()
+  for i, village in valley.villages {
+    if noons[i] == time_of_day(now) {
+      peals.push(Peal { bell: :village(i), from: village.place, rung_at: now })
+    }
+  }
+
+  peals
+}
+
+// The week as it will be at midnight, if the player does nothing more.
+pub fn Week.tonight(self) -> Week {
+  var ahead = copy self
+  while ahead.outcome == :undecided and day_of(ahead.now) == day_of(@now) { ahead.tick() }
+
+  ahead
+}
