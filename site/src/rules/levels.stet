@@ -1,0 +1,126 @@
+// The valleys that can be played, from the easiest to the hardest.
+import ./land { Across, Down, Point, Ridge }
+import ./valley { Valley, Village }
+
+// Par is the fewest days in which a search of ring times has won.
+pub table Level  | title: Str        | par: Int {
+  three_steeples | "Three Steeples"  | 3
+  long_meadow    | "The Long Meadow" | 3
+  three_dales    | "Three Dales"     | 4
+  the_lee        | "In the Lee"      | 4
+  all_hours      | "All Hours"       | 5
+  night_bell     | "The Night Bell"  | 4
+  seven_bells    | "Seven Bells"     | 4
+}
+
+pub fn Level.next(self) -> Level? { Level.all.get(Int(self) + 1) }
+
+pub table hint(level: Level) -> Str {
+  :three_steeples => "Land your ring between the early noons and the late one, and it pulls both ways."
+  :long_meadow    => "Your sound takes an hour to reach Amble, and three to reach Coldharbor. Ring early."
+  :three_dales    => "Six keepers tug at each other all day. Let the gossip do some of your work."
+  :the_lee        => "Ashcombe never hears you. Move Bramble, and Bramble's bell will pass it on."
+  :all_hours      => "It's always noon somewhere here. Choose a side of the day, and gather them on it."
+  :night_bell     => "A ring at noon leaves the far villages late. Try one near the keepers' midnight."
+  :seven_bells    => "Two villages are out of earshot, and no two noons agree. Use all you know."
+}
+
+pub fn Level.valley(self) -> Valley {
+  match self {
+    :three_steeples => Valley {
+      tower: at(500, 440),
+      villages: [
+        village("Alder", at(190, 310), 11, 40),
+        village("Brook", at(320, 150), 12, 50),
+        village("Cray", at(770, 230), 17, 0),
+      ],
+      ridges: range([at(530, 30), at(495, 160), at(515, 320)]),
+    }
+    :long_meadow => Valley {
+      tower: at(200, 440),
+      villages: [
+        village("Amble", at(150, 200), 16, 30),
+        village("Barley", at(740, 250), 9, 0),
+        village("Coldharbor", at(890, 160), 13, 50),
+      ],
+      ridges: range([at(470, 30), at(430, 150), at(470, 300)]),
+    }
+    :three_dales => Valley {
+      tower: at(500, 315),
+      villages: [
+        village("Askrigg", at(130, 190), 7, 0),
+        village("Beck", at(320, 120), 8, 20),
+        village("Clint", at(680, 120), 15, 50),
+        village("Dent", at(870, 190), 17, 0),
+        village("Eller", at(390, 480), 11, 40),
+        village("Foss", at(620, 480), 12, 40),
+      ],
+      ridges: range([at(500, 30), at(500, 215)])
+        + range([at(425, 325), at(250, 350), at(50, 440)])
+        + range([at(575, 325), at(750, 350), at(950, 440)]),
+    }
+    :the_lee => Valley {
+      tower: at(520, 470),
+      villages: [
+        village("Ashcombe", at(140, 140), 15, 50),
+        village("Bramble", at(130, 380), 14, 50),
+        village("Clover", at(730, 130), 8, 30),
+        village("Dimity", at(870, 260), 10, 30),
+      ],
+      ridges: range([at(340, 30), at(300, 150), at(255, 295)])
+        + range([at(560, 30), at(520, 170), at(530, 350)]),
+    }
+    :all_hours => Valley {
+      tower: at(510, 340),
+      villages: [
+        village("Aubade", at(150, 150), 8, 50),
+        village("Bedlam", at(500, 110), 22, 20),
+        village("Candle", at(850, 150), 13, 40),
+        village("Dormer", at(790, 460), 3, 20),
+        village("Evensong", at(200, 450), 17, 40),
+      ],
+      ridges: range([at(300, 30), at(350, 205)])
+        + range([at(690, 30), at(650, 205)])
+        + range([at(505, 440), at(490, 555)])
+        + range([at(20, 310), at(250, 310)])
+        + range([at(740, 320), at(980, 300)]),
+    }
+    :night_bell => Valley {
+      tower: at(250, 450),
+      villages: [
+        village("Anvil", at(110, 220), 11, 0),
+        village("Byre", at(290, 130), 10, 10),
+        village("Curfew", at(760, 190), 14, 0),
+        village("Dusk End", at(890, 380), 16, 40),
+      ],
+      ridges: range([at(480, 30), at(450, 150), at(500, 290)]),
+    }
+    :seven_bells => Valley {
+      tower: at(510, 320),
+      villages: [
+        village("Abbey", at(120, 170), 9, 30),
+        village("Bow", at(130, 390), 17, 20),
+        village("Clement", at(410, 110), 5, 10),
+        village("Dunstan", at(600, 120), 11, 20),
+        village("Elm", at(880, 170), 11, 50),
+        village("Fleet", at(870, 390), 7, 20),
+        village("Giles", at(490, 490), 13, 20),
+      ],
+      ridges: range([at(270, 30), at(250, 150), at(315, 315)])
+        + range([at(740, 30), at(750, 150), at(695, 315)])
+        + range([at(630, 375), at(690, 545)])
+        + range([at(370, 375), at(260, 545)]),
+    }
+  }
+}
+
+fn at(x: Across, y: Down) -> Point { Point { x, y } }
+
+fn village(name: Str, place: Point, hour: Int, minute: Int) -> Village {
+  Village { name, place, first_noon: hour * 60 + minute }
+}
+
+// A line of ridges that runs through these points.
+fn range(points: [Point]) -> List<Ridge> {
+  List.filled_by(points.size - 1, i => Ridge { from: points[i], to: points[i + 1] })
+}
