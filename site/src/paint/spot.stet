@@ -1,0 +1,20 @@
+import ../rules/land { Point }
+
+// A position or an offset in a picture, with y pointing down.
+pub data Spot { x: F64, y: F64 }
+pub Spot is vector
+
+pub fn xy(x: F64, y: F64) -> Spot { Spot { x, y } }
+
+pub fn spot_of(point: Point) -> Spot { xy(F64(point.x), F64(point.y)) }
+
+// An offset of this length, at an angle that's clockwise from the right.
+pub fn polar(angle: F64, length: F64) -> Spot { xy(angle.cos(), angle.sin()) * length }
+
+pub fn Spot.length(self) -> F64 { @x.hypot(@y) }
+
+pub fn Spot.angle(self) -> F64 { @y.atan2(@x) }
+
+pub fn Spot.is_within(self, distance: F64, others: [Spot]) -> Bool {
+  others.any(other => (other - self).length() < distance)
+}
