@@ -22,3 +22,51 @@ html, body { background: var(--night) }
   background: var(--night);
   color: var(--cream);
 }
+
+button { touch-action: manipulation }
+
+.page > header {
+  display: flex;
+  flex-wrap: wrap;
+  align-items: center;
+  gap: 4px;
+  padding: 10px 0;
+}
+
+h1 {
+  margin: 0 auto 0 0;
+  font-size: 1.9rem;
+}
+
+main {
+  display: grid;
+  grid-template-columns: minmax(0, 1fr) 350px;
+  grid-template-rows: auto 1fr;
+  gap: 12px;
+}
+
+.panel {
+  padding: 12px 16px;
+  border-radius: 14px;
+  background: var(--panel);
+}
+
+.belfry {
+  display: flex;
+  flex-direction: column;
+  grid-row: span 2;
+  gap: 10px;
+}
+
+.hint {
+  margin: auto 0;
+  color: var(--mist);
+  font: italic 1.05rem / 1.35 var(--font-heading);
+  text-align: center;
+}
+
+@media (width < 860px) {
+  main { grid-template-columns: minmax(0, 1fr) }
+  .page { padding-inline: 8px }
+  .belfry { grid-row: auto }
+}

@@ -1,9 +1,30 @@
 // When Is Noon: ring one bell a day, to bring a valley's clocks together.
+import icons { Icon }
+import ./controls { Pacing, Readings, Rope }
+import ./game
 import ./map_view { ValleyMap }
+import ./notices { Invitation }
+import ./rules/levels
 
 view Page() {
   <div class="page dark">
-    <header><h1>"When Is Noon"</h1></header>
-    <main><ValleyMap level={:three_steeples}/></main>
+    <header>
+      <h1>"When Is Noon"</h1>
+      <button class="ghost icon" aria-label="Start over" on.click={game.visit(game.level)}>
+        <Icon name={icons.rotate_ccw}/>
+      </button>
+    </header>
+    <main>
+      <ValleyMap level={game.level}/>
+      <section class="panel belfry" aria-label="Your belfry">
+        <Readings/>
+        <Rope/>
+        <Pacing/>
+        <p class="hint">{levels.hint(game.level)}</p>
+      </section>
+      <div class="under-map">
+        if game.pace == :waiting { <Invitation/> }
+      </div>
+    </main>
   </div>
 }

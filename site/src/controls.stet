@@ -1,0 +1,53 @@
+// The bell rope, and the buttons that start, stop and hurry the week.
+import icons { Icon }
+import ./game
+import ./rules/week { day_of }
+import ./words { clock_time, day_names, duration }
+
+pub view Readings() {
+  // A week ends on the stroke of midnight, which is shown as the end of its last day.
+  live day = day_of(game.current.now) - (if game.is_over { 1 } else { 0 })
+  live time = if game.is_over { "24:00" } else { clock_time(game.current.now) }
+
+  <dl class="readings">
+    <div><dt id="day">{day_names[@day]}</dt><dd id="time">{@time}</dd></div>
+    <div><dt>"Noons apart"</dt><dd id="spread">{duration(game.current.spread())}</dd></div>
+  </dl>
+}
+
+pub view Rope() {
+  // A disabled button would drop the focus, so this one only says that it is.
+  <button id="rope" class="rope" aria-disabled={not game.can_ring} on.click={game.ring()}>
+    <Icon name={icons.bell_ring}/>
+    if game.is_over {
+      "The week is over"
+    } else if game.current.ring_on(day_of(game.current.now)) is some(time) {
+      "Rung today at {clock_time(time)}"
+    } else {
+      "Ring the bell"
+    }
+  </button>
+}
+
+pub view Pacing() {
+  <div class="pacing" role="group" aria-label="Time">
+    <button class="small" disabled={not game.is_under_way} on.click={game.start_or_pause()}>
+      if game.pace == :paused {
+        <Icon name={icons.play}/>"Resume"
+      } else {
+        <Icon name={icons.pause}/>"Pause"
+      }
+    </button>
+    <button class="small" disabled={not game.is_under_way} on.click={game.step()}>
+      <Icon name={icons.step_forward}/>"10 min"
+    </button>
+    <button
+      class="small"
+      disabled={not game.is_under_way}
+      aria-pressed={game.pace == :hurrying}
+      on.click={game.toggle_hurry()}
+    >
+      <Icon name={icons.fast_forward}/>"Hurry"
+    </button>
+  </div>
+}

@@ -1,0 +1,75 @@
+// The week that's being played, and how fast its time passes.
+import ./rules/levels { Level }
+import ./rules/week { Week }
+
+// An hour passes in a second.
+const minutes_per_ms = 0.06
+const hurry_factor = 6.0
+const minutes_per_step = 10
+
+// A hidden tab gets no frames, and the player shouldn't lose the day to that.
+const longest_frame_ms = 250.0
+
+pub type Pace = waiting | running | hurrying | paused
+
+pub var level = Level.three_steeples
+pub var current = Week(Level.three_steeples.valley())
+pub var pace = Pace.waiting
+
+pub live is_over = @current.outcome != :undecided
+pub live is_under_way = @pace != :waiting and not @is_over
+pub live can_ring = @is_under_way and @current.can_ring()
+
+pub fn visit(chosen: Level) {
+  @level = chosen
+  @current = Week(chosen.valley())
+  @pace = :waiting
+}
+
+pub fn start_or_pause() {
+  if @is_over { return }
+  @pace = if @pace is :waiting | :paused { :running } else { :paused }
+}
+
+pub fn toggle_hurry() {
+  if @is_under_way {
+    @pace = if @pace == :hurrying { :running } else { :hurrying }
+  }
+}
+
+// Stops the clock, and moves it on a little, for a player who wants to aim with care.
+pub fn step() {
+  if not @is_under_way { return }
+  @pace = :paused
+  for _ in 0..minutes_per_step { pass_minute() }
+}
+
+pub fn ring() {
+  if not @is_under_way or not @current.ring() { return }
+  if @pace == :paused { @pace = :running }
+}
+
+fn pass_minute() {
+  @current.tick()
+
+  // Hurrying ends at midnight, so that it never costs the next day's ring.
+  if @pace == :hurrying and @current.time() == 0 { @pace = :running }
+}
+
+task keep_time {
+  run while @is_under_way and @pace != :paused
+
+  var last_frame = await Window.next_frame()
+  var minutes_due = 0.0
+  loop {
+    frame = await Window.next_frame()
+    pace_then = @pace
+    speed = minutes_per_ms * (if pace_then == :hurrying { hurry_factor } else { 1.0 })
+    minutes_due += min(frame - last_frame, longest_frame_ms) * speed
+    last_frame = frame
+    while minutes_due >= 1.0 {
+      pass_minute()
+      minutes_due = if @pace == pace_then { minutes_due - 1.0 } else { 0.0 }
+    }
+  }
+}
