@@ -15,7 +15,7 @@ view Page() {
       </button>
     </header>
     <main>
-      <ValleyMap level={game.level}/>
+      <ValleyMap/>
       <section class="panel belfry" aria-label="Your belfry">
         <Readings/>
         <Rope/>

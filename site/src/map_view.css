@@ -1,5 +1,6 @@
 .map {
   position: relative;
+  container-type: inline-size;
   aspect-ratio: 1000 / 560;
   overflow: hidden;
   border-radius: 14px;
@@ -11,4 +12,26 @@ canvas {
   inset: 0;
   width: 100%;
   height: 100%;
+}
+
+.label {
+  position: absolute;
+  translate: -50% -50%;
+  padding: 0.1em 0.65em;
+  border-radius: 1em;
+  font-size: max(9.5px, 1.5cqw);
+  font-variant-numeric: tabular-nums;
+  line-height: 1.45;
+  white-space: nowrap;
+  pointer-events: none;
+}
+
+.village { background: #161c36e6 }
+
+.village span { color: var(--mist) }
+
+.delay {
+  background: #fff0b5e6;
+  color: #4a3708;
+  font-size: max(8px, 1.25cqw);
 }

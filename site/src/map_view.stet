@@ -1,19 +1,62 @@
 // The map of the valley.
 import browser
+import ./easel { keep_painted }
+import ./game
+import ./paint/colors { village_color }
+import ./paint/life
 import ./paint/pen { fit_to_screen }
 import ./paint/scenery
-import ./rules/levels { Level }
+import ./paint/spot { Spot, spot_of, xy }
+import ./rules/land
+import ./words { clock_time, duration }
 
-pub view ValleyMap(level: Level) {
-  <div class="map" key={level}>
-    <canvas id="scenery" aria-hidden="true" on.mount={await show_scenery(element, level)}></canvas>
+pub view ValleyMap() {
+  <div class="map" key={game.level}>
+    <canvas id="scenery" aria-hidden="true" on.mount={await show_scenery(element)}></canvas>
+    <canvas
+      id="life"
+      role="img"
+      aria-label="A map of {game.level.title}"
+      on.mount={await keep_painted(element, pen => life.paint(pen, game.current))}
+    ></canvas>
+    <Signposts/>
+    for i, village in game.current.valley.villages key i {
+      <Label class="village" spot={spot_of(village.place) + xy(0.0, 42.0)}>
+        <b style.color={village_color(i)}>{village.name}</b>
+        <span class="wide-only">" noon"</span>
+        " {clock_time(game.current.noons[i])}"
+      </Label>
+    }
   </div>
 }
 
-fn show_scenery(canvas: HTMLCanvasElement, level: Level) {
+// Each says how long the tower's sound takes to get to a village.
+view Signposts() {
+  live valley = game.level.valley()
+
+  for village in @valley.villages key village.name {
+    minutes = @valley.delay(@valley.tower, village.place) else continue
+    <Label class="delay" spot={spot_of(@valley.tower) * 0.55 + spot_of(village.place) * 0.45}>
+      {duration(minutes)}
+    </Label>
+  }
+}
+
+view Label(spot: Spot, children: view(), ...div) {
+  <div
+    class="label"
+    style.left="{spot.x * 100.0 / F64(land.width)}%"
+    style.top="{spot.y * 100.0 / F64(land.height)}%"
+    ...
+  >
+    children()
+  </div>
+}
+
+fn show_scenery(canvas: HTMLCanvasElement) {
   pen = canvas.get_context("2d") else return
   loop {
-    if fit_to_screen(canvas) { scenery.paint(pen, level.valley()) }
+    if fit_to_screen(canvas) { scenery.paint(pen, game.current.valley) }
     _ = await Window.next_frame()
   }
 }

@@ -1,4 +1,5 @@
 import test_tabs { BrowserTab, TestColor, css, open_tab }
+import ./playing { open_game, read, start_week, wait_until }
 
 with test_tabs
 
@@ -17,4 +18,30 @@ test "mountains stand where the ridge is, and end where it does" {
   }
 
   expect is_green(color_on(tab, "#scenery", 517.0, 345.0))
+}
+
+test "the map gives each noon, and moves it only after the delay that it shows" {
+  tab = open_game()
+  expect read(tab, ".delay") == "1h 25m | 1h 26m | 1h 26m"
+  start_week(tab)
+  wait_until(tab, 480)
+  tab.click("Ring the bell")
+  wait_until(tab, 555)
+  expect read(tab, ".village") == "Alder noon 11:40 | Brook noon 12:50 | Cray noon 17:00"
+
+  // At 09:25 Alder's clock reads 09:45, so it goes half of 135 minutes. Cray's is before six.
+  wait_until(tab, 570)
+  expect read(tab, ".village") == "Alder noon 10:33 | Brook noon 11:08 | Cray noon 14:47"
+  expect read(tab, "#spread") == "4h 14m"
+}
+
+test "a village's hand points down at its own midnight, and left six hours later" {
+  tab = open_game()
+  start_week(tab)
+  wait_until(tab, 300)
+  expect color_on(tab, "#life", 770.0, 221.0).r < 90
+  expect color_on(tab, "#life", 762.0, 213.0).r > 150
+  wait_until(tab, 660)
+  expect color_on(tab, "#life", 770.0, 221.0).r > 150
+  expect color_on(tab, "#life", 762.0, 213.0).r < 90
 }

@@ -37,6 +37,30 @@ pub fn polygon(pen: Pen, corners: [Spot], color: Str) {
   pen.fill()
 }
 
+pub fn line(pen: Pen, spots: [Spot], color: Str, width: F64, dashes: [F64] = []) {
+  pen.begin_path()
+  trace_path(pen, spots)
+  stroke(pen, color, width, dashes)
+}
+
+fn stroke(pen: Pen, color: Str, width: F64, dashes: [F64]) {
+  pen.stroke_style = color
+  pen.line_width = width
+  pen.line_cap = :round
+  pen.line_join = :round
+  pen.set_line_dash(dashes)
+  pen.stroke()
+}
+
+// A slice of a disc, which runs clockwise between two angles.
+pub fn wedge(pen: Pen, center: Spot, radius: F64, from: F64, to: F64, color: Str) {
+  pen.begin_path()
+  pen.move_to(center.x, center.y)
+  pen.arc(center.x, center.y, radius, from, to)
+  pen.fill_style = color
+  pen.fill()
+}
+
 pub fn box(pen: Pen, corner: Spot, width: F64, height: F64, color: Str, rounding: F64 = 0.0) {
   pen.begin_path()
   pen.round_rect(corner.x, corner.y, width, height, [rounding])

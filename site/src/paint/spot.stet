@@ -1,3 +1,5 @@
+import math { tau }
+import ../rules/clock { minutes_per_day }
 import ../rules/land { Point }
 
 // A position or an offset in a picture, with y pointing down.
@@ -10,6 +12,9 @@ pub fn spot_of(point: Point) -> Spot { xy(F64(point.x), F64(point.y)) }
 
 // An offset of this length, at an angle that's clockwise from the right.
 pub fn polar(angle: F64, length: F64) -> Spot { xy(angle.cos(), angle.sin()) * length }
+
+// Where a time is on a 24-hour dial, which has 12:00 at the top.
+pub fn dial_angle(minute: Int) -> F64 { (F64(minute) / F64(minutes_per_day) + 0.25) * tau }
 
 pub fn Spot.length(self) -> F64 { @x.hypot(@y) }
 

@@ -1,0 +1,17 @@
+// Keeps a canvas in step with the game.
+import browser
+import ./game
+import ./paint/pen { Pen, fit_to_screen }
+
+// This changes whenever the week does, so a paused game paints nothing.
+live edition = (game.level, game.current.now, game.current.peals.size)
+
+pub fn keep_painted(canvas: HTMLCanvasElement, paint: fn(Pen)) {
+  pen = canvas.get_context("2d") else return
+  loop {
+    painted = @edition
+    _ = fit_to_screen(canvas)
+    paint(pen)
+    while painted == @edition and not fit_to_screen(canvas) { _ = await Window.next_frame() }
+  }
+}

@@ -1,0 +1,65 @@
+// All that moves on the map, which is painted over the scenery.
+import browser
+import math { tau }
+import ../rules/clock { minutes_per_day }
+import ../rules/land
+import ../rules/valley { Valley }
+import ../rules/week { Week }
+import ./buildings
+import ./colors { gold, village_color }
+import ./pen { Pen, begin_picture, box, faded, glow, line }
+import ./spot { spot_of, xy }
+
+pub fn paint(pen: Pen, shown: Week) {
+  begin_picture(pen, F64(land.width))
+  paint_earshot(pen, shown.valley)
+  for i, village in shown.valley.villages {
+    buildings.paint_village(pen, spot_of(village.place), village_color(i))
+  }
+
+  dark = darkness(shown)
+  paint_night(pen, dark)
+  for i, village in shown.valley.villages {
+    place = spot_of(village.place)
+    buildings.paint_lamps(pen, place, dark)
+    buildings.paint_clock(pen, place, clock.reading(shown.noons[i], shown.time()), village_color(i))
+  }
+
+  tower = spot_of(shown.valley.tower)
+  if shown.can_ring() { glow(pen, tower - xy(0.0, 16.0), 85.0, gold, 0.7) }
+  buildings.paint_tower(pen, tower, swing(shown))
+}
+
+// This is 0 by day and 1 by night. A week opens in daylight, so that the land can be studied.
+fn darkness(shown: Week) -> F64 {
+  sun_depth = (F64(shown.time()) / F64(minutes_per_day) * tau).cos()
+  min((0.4 + sun_depth * 1.4).clamp(0.0, 1.0), F64(shown.now) / 45.0)
+}
+
+fn paint_night(pen: Pen, dark: F64) {
+  twilight = 4.0 * dark * (1.0 - dark)
+  for color in [faded("#ff8a4a", twilight * 0.2), faded("#101a52", dark * 0.66)] {
+    box(pen, xy(0.0, 0.0), F64(land.width), F64(land.height) + 2.0, color)
+  }
+}
+
+// A dotted line joins each two bells that no ridge stands between.
+fn paint_earshot(pen: Pen, layout: Valley) {
+  for i, village in layout.villages {
+    place = spot_of(village.place)
+    if layout.carries(layout.tower, village.place) {
+      line(pen, [spot_of(layout.tower), place], "#fff3b8", 3.2, dashes: [0.1, 9.0])
+    }
+
+    for other in layout.villages[..i] {
+      if not layout.carries(other.place, village.place) { continue }
+      line(pen, [spot_of(other.place), place], "#4d4030b0", 2.8, dashes: [0.1, 7.0])
+    }
+  }
+}
+
+fn swing(shown: Week) -> F64 {
+  peal = shown.peals.last_where(it => it.bell == :tower) else return 0.0
+  age = F64(shown.now - peal.rung_at)
+  0.8 * (age / 7.0).sin() * (-age / 60.0).exp()
+}
