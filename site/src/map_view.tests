@@ -45,3 +45,20 @@ test "a village's hand points down at its own midnight, and left six hours later
   expect color_on(tab, "#life", 770.0, 221.0).r > 150
   expect color_on(tab, "#life", 762.0, 213.0).r < 90
 }
+
+fn is_gold(color: TestColor) -> Bool { color.a > 150 and color.r > 220 and color.b < 130 }
+
+test "a ring is drawn as far as its sound has gone, and not behind a ridge" {
+  tab = open_game()
+  start_week(tab)
+  wait_until(tab, 480)
+  tab.click("Ring the bell")
+  wait_until(tab, 540)
+  expect is_gold(color_on(tab, "#life", 740.0, 440.0))
+  expect color_on(tab, "#life", 750.0, 440.0).a == 0
+
+  // Alder strikes at 10:33, so by noon its ring is 348 units out.
+  wait_until(tab, 720)
+  expect color_on(tab, "#life", 468.0, 519.0).a > 150
+  expect color_on(tab, "#life", 533.0, 250.0).a == 0
+}

@@ -1,3 +1,5 @@
+import ../rules/valley { Bell }
+
 pub const gold = "#ffd76a"
 pub const cream = "#f6efdc"
 pub const ink = "#161c36"
@@ -8,3 +10,10 @@ const village_colors: List<Literal> = [
 
 // A village has the same color in every picture.
 pub fn village_color(index: Int) -> Literal { village_colors[index] }
+
+pub fn bell_color(bell: Bell) -> Text {
+  match bell {
+    :tower => gold
+    :village(index) => village_color(index)
+  }
+}

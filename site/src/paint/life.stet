@@ -8,6 +8,7 @@ import ../rules/week { Week }
 import ./buildings
 import ./colors { gold, village_color }
 import ./pen { Pen, begin_picture, box, faded, glow, line }
+import ./ripples
 import ./spot { spot_of, xy }
 
 pub fn paint(pen: Pen, shown: Week) {
@@ -28,6 +29,7 @@ pub fn paint(pen: Pen, shown: Week) {
   tower = spot_of(shown.valley.tower)
   if shown.can_ring() { glow(pen, tower - xy(0.0, 16.0), 85.0, gold, 0.7) }
   buildings.paint_tower(pen, tower, swing(shown))
+  if shown.outcome == :undecided { ripples.paint(pen, shown) }
 }
 
 // This is 0 by day and 1 by night. A week opens in daylight, so that the land can be studied.

@@ -43,6 +43,13 @@ pub fn line(pen: Pen, spots: [Spot], color: Str, width: F64, dashes: [F64] = [])
   stroke(pen, color, width, dashes)
 }
 
+// Part of a circle, between two angles that may come in either order.
+pub fn arc(pen: Pen, center: Spot, radius: F64, from: F64, to: F64, color: Str, width: F64) {
+  pen.begin_path()
+  pen.arc(center.x, center.y, radius, min(from, to), max(from, to))
+  stroke(pen, color, width, [])
+}
+
 fn stroke(pen: Pen, color: Str, width: F64, dashes: [F64]) {
   pen.stroke_style = color
   pen.line_width = width
@@ -91,4 +98,11 @@ pub fn glow(pen: Pen, center: Spot, radius: F64, color: Str, opacity: F64) {
   light.add_color_stop(1, faded(color, 0.0))
   pen.fill_style = light
   pen.fill_rect(center.x - radius, center.y - radius, 2.0 * radius, 2.0 * radius)
+}
+
+pub fn caption(pen: Pen, text: Str, middle: Spot, color: Str, size: F64, is_bold: Bool = false) {
+  pen.font = "{if is_bold { 700 } else { 400 }} {size}px Helvetica, Arial, sans-serif"
+  pen.text_align = :center
+  pen.fill_style = color
+  pen.fill_text(text, middle.x, middle.y + size * 0.35)
 }

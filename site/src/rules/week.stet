@@ -15,6 +15,9 @@ pub type Outcome = undecided | together | apart
 // A keeper heard a bell, and that village's noon went from `before` to `after`.
 pub data Nudge { village: Int, bell: Bell, heard_at: Minute, before: TimeOfDay, after: TimeOfDay }
 
+// How much later the noon became. It's negative if the noon became earlier.
+pub fn Nudge.shift(self) -> Int { clock.reading(@before, @after) }
+
 data Arrival { village: Int, peal: Peal }
 
 pub type Week {
