@@ -4,6 +4,7 @@ import ./controls { Pacing, Readings, Rope }
 import ./game
 import ./map_view { ValleyMap }
 import ./notices { Invitation }
+import ./outlook { Outlook }
 import ./rules/levels
 
 view Page() {
@@ -18,6 +19,7 @@ view Page() {
       <ValleyMap/>
       <section class="panel belfry" aria-label="Your belfry">
         <Readings/>
+        <Outlook/>
         <Rope/>
         <Pacing/>
         <p class="hint">{levels.hint(game.level)}</p>

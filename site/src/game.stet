@@ -1,4 +1,5 @@
 // The week that's being played, and how fast its time passes.
+import ./rules/forecast
 import ./rules/levels { Level }
 import ./rules/week { Week }
 
@@ -19,6 +20,7 @@ pub var pace = Pace.waiting
 pub live is_over = @current.outcome != :undecided
 pub live is_under_way = @pace != :waiting and not @is_over
 pub live can_ring = @is_under_way and @current.can_ring()
+pub live ahead = forecast.of(@current)
 
 pub fn visit(chosen: Level) {
   @level = chosen
