@@ -16,6 +16,15 @@
 html, body { background: var(--night) }
 
 .page {
+  --background: var(--night);
+  --card: var(--panel);
+  --popover: var(--panel);
+  --muted: #222a4c;
+  --secondary: #2a3358;
+  --accent: #333d68;
+  --border: #333d68;
+  --muted-foreground: var(--mist);
+
   max-width: 1240px;
   margin: auto;
   padding: 0 16px 32px;
@@ -69,4 +78,7 @@ main {
   main { grid-template-columns: minmax(0, 1fr) }
   .page { padding-inline: 8px }
   .belfry { grid-row: auto }
+
+  /* On a phone, the bell has to be in reach while the map is in sight. */
+  .belfry figure { order: 1 }
 }

@@ -1,6 +1,7 @@
 // When Is Noon: ring one bell a day, to bring a valley's clocks together.
 import icons { Icon }
 import ./controls { Pacing, Readings, Rope }
+import ./dial_view { Dial }
 import ./game
 import ./map_view { ValleyMap }
 import ./notices { Invitation }
@@ -19,6 +20,7 @@ view Page() {
       <ValleyMap/>
       <section class="panel belfry" aria-label="Your belfry">
         <Readings/>
+        <Dial/>
         <Outlook/>
         <Rope/>
         <Pacing/>

@@ -1,7 +1,7 @@
 // Keeps a canvas in step with the game.
 import browser
 import ./game
-import ./paint/pen { Pen, fit_to_screen }
+import ./paint/shapes { Pen, fit_to_screen }
 
 // This changes whenever the week does, so a paused game paints nothing.
 live edition = (game.level, game.current.now, game.current.peals.size)

@@ -4,7 +4,7 @@ import ./easel { keep_painted }
 import ./game
 import ./paint/colors { village_color }
 import ./paint/life
-import ./paint/pen { fit_to_screen }
+import ./paint/shapes { fit_to_screen }
 import ./paint/scenery
 import ./paint/spot { Spot, spot_of, xy }
 import ./rules/land

@@ -36,3 +36,9 @@ pub fn play_days(tab: BrowserTab, rings: [Int]) {
     finish_day(tab)
   }
 }
+
+// A canvas's color at a pixel, such as "#ffd76a".
+pub fn hex_at(tab: BrowserTab, canvas: Str, x: F64, y: F64) -> Text {
+  color = tab.color_at(css(canvas), x, y)
+  "#{color.r.hex(2)}{color.g.hex(2)}{color.b.hex(2)}"
+}

@@ -2,7 +2,7 @@
 import browser
 import math { tau }
 import ./colors { cream, gold, ink }
-import ./pen { Pen, box, disc, glow, line, oval, polygon, wedge }
+import ./shapes { Pen, box, disc, glow, line, oval, polygon, wedge }
 import ./spot { Spot, dial_angle, polar, xy }
 
 // Where the cottages stand round a steeple, from the back to the front.

@@ -2,6 +2,7 @@ import ../rules/valley { Bell }
 
 pub const gold = "#ffd76a"
 pub const cream = "#f6efdc"
+pub const mist = "#a9b2d0"
 pub const ink = "#161c36"
 
 const village_colors: List<Literal> = [

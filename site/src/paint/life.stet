@@ -7,7 +7,7 @@ import ../rules/valley { Valley }
 import ../rules/week { Week }
 import ./buildings
 import ./colors { gold, village_color }
-import ./pen { Pen, begin_picture, box, faded, glow, line }
+import ./shapes { Pen, begin_picture, box, faded, glow, line }
 import ./ripples
 import ./spot { spot_of, xy }
 

@@ -6,7 +6,7 @@ import ../rules/valley { Peal }
 import ../rules/week { Nudge, Week }
 import ../words
 import ./colors { bell_color, ink }
-import ./pen { Pen, arc, box, caption, faded, trace_path }
+import ./shapes { Pen, arc, box, caption, faded, trace_path }
 import ./spot { Spot, polar, spot_of, xy }
 
 // This is well past the map's edge, from anywhere on it.

@@ -4,7 +4,7 @@ import math { tau }
 import random { Rng }
 import ../rules/land { Ridge }
 import ../rules/valley { Valley }
-import ./pen { Pen, begin_picture, box, disc, glow, oval, polygon }
+import ./shapes { Pen, begin_picture, box, disc, glow, oval, polygon }
 import ./spot { Spot, polar, spot_of, xy }
 
 const width = F64(land.width)
