@@ -67,6 +67,11 @@ main {
   gap: 10px;
 }
 
+/* The invitation lies over the chart, which is empty until the week starts. */
+.under-map { display: grid }
+.under-map > * { grid-area: 1 / 1; min-width: 0 }
+.under-map > .notice { z-index: 1; align-self: center; margin: 0 24px 0 22% }
+
 .hint {
   margin: auto 0;
   color: var(--mist);

@@ -1,5 +1,6 @@
 // When Is Noon: ring one bell a day, to bring a valley's clocks together.
 import icons { Icon }
+import ./chart_view { Chart }
 import ./controls { Pacing, Readings, Rope }
 import ./dial_view { Dial }
 import ./game
@@ -27,6 +28,7 @@ view Page() {
         <p class="hint">{levels.hint(game.level)}</p>
       </section>
       <div class="under-map">
+        <Chart/>
         if game.pace == :waiting { <Invitation/> }
       </div>
     </main>

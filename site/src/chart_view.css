@@ -1,0 +1,60 @@
+section {
+  display: flex;
+  flex-direction: column;
+  padding-block: 10px 6px;
+}
+
+header {
+  display: flex;
+  align-items: baseline;
+  justify-content: space-between;
+}
+
+h2 {
+  margin: 0;
+  font-size: 1rem;
+}
+
+p, .days {
+  margin: 0;
+  color: var(--mist);
+  font-size: 0.8rem;
+}
+
+/* The canvas takes its size from the panel, and never the other way round. */
+canvas {
+  flex: 1;
+  contain: size;
+  width: 100%;
+  min-height: 160px;
+}
+
+.days {
+  display: grid;
+  grid-template-columns: repeat(7, minmax(0, 1fr));
+  min-height: 2lh;
+  margin: 0 6px 0 44px;
+  padding: 0;
+  line-height: 1.35;
+  white-space: nowrap;
+}
+
+li {
+  display: flex;
+  flex-wrap: wrap;
+  place-content: start center;
+  column-gap: 8px;
+  margin: 0;
+  text-align: center;
+}
+
+.today { color: var(--cream) }
+.today b { text-decoration: underline 2px var(--gold); text-underline-offset: 4px }
+.rung { color: var(--gold) }
+.spread { width: 100% }
+
+@media (width < 640px) {
+  .days { min-height: 3lh; font-size: 0.68rem }
+  li > * { width: 100% }
+  p { font-size: 0.7rem }
+}

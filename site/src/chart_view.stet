@@ -1,0 +1,42 @@
+// The chart of the week, with a line of its log under each day.
+import browser
+import icons { Icon }
+import ./easel { keep_painted }
+import ./game
+import ./paint/chart
+import ./rules/week { day_of, days_per_week }
+import ./words { clock_time, day_names, duration }
+
+pub view Chart() {
+  <section class="panel" aria-label="The week's drift">
+    <header>
+      <h2>"When each village strikes noon"</h2>
+      if game.current.can_ring() { <p>"Dotted: if you ring now"</p> }
+    </header>
+    <canvas
+      id="chart"
+      role="img"
+      aria-label="A line for each village's noon through the week"
+      on.mount={await keep_painted(element, pen => chart.paint(pen, game.current, game.ahead))}
+    ></canvas>
+    <ol class="days">
+      for day in 0..days_per_week { <Day day={day}/> }
+    </ol>
+  </section>
+}
+
+view Day(day: Int) {
+  live spread = game.current.nightly_spreads.get(day)
+
+  <li class.today={not game.is_over and day == day_of(game.current.now)}>
+    <b>{day_names[day][..3]}</b>
+    if game.current.ring_on(day) is some(time) {
+      <span class="rung"><Icon name={icons.bell}/>{clock_time(time)}</span>
+    } else if @spread is not none {
+      <span>"silent"</span>
+    }
+    if @spread is some(spread) {
+      <span class="spread">{duration(spread)}<span class="wide-only">" apart"</span></span>
+    }
+  </li>
+}

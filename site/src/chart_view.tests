@@ -1,0 +1,36 @@
+import test_tabs { BrowserTab, css }
+import ./playing { finish_day, hex_at, open_game, play_days, read, start_week }
+
+with test_tabs
+
+// The chart's color at a time of the week and a noon, on an axis that runs from 06:00 to 18:00.
+fn color_at(tab: BrowserTab, minute: Int, noon: Int) -> Text {
+  frame = tab.bounding_box(css("#chart"))
+  x = 44.0 + (frame.width - 50.0) * F64(minute) / 10080.0
+  y = 8.0 + (frame.height - 16.0) * F64(1080 - noon) / 720.0
+  hex_at(tab, "#chart", x, y)
+}
+
+test "a village's line steps when the sound arrives, and not when it's rung" {
+  tab = open_game()
+  start_week(tab)
+  play_days(tab, [480])
+  (alder, cray) = ("#ff7f6b", "#c9a2ff")
+  expect color_at(tab, 520, 1020) == cray and color_at(tab, 620, 1020) != cray
+  expect color_at(tab, 520, 887) != cray and color_at(tab, 620, 887) == cray
+  expect color_at(tab, 200, 700) == alder and color_at(tab, 1200, 654) == alder
+  expect color_at(tab, 480, 360) == "#ffd76a"
+}
+
+test "each day's ring and spread are logged under the chart" {
+  tab = open_game()
+  expect read(tab, ".days li") == "Mon | Tue | Wed | Thu | Fri | Sat | Sun"
+  start_week(tab)
+  play_days(tab, [480])
+
+  // By hand: on Tuesday, Alder's bell moves Brook to 11:20, and Brook's moves Alder to 11:11.
+  finish_day(tab)
+  expect read(tab, ".days li")
+    == "Mon 08:00 3h 53m apart | Tue silent 3h 36m apart | Wed | Thu | Fri | Sat | Sun"
+  expect read(tab, ".today") == "Wed"
+}

@@ -1,0 +1,28 @@
+import ./clock { TimeOfDay }
+import ./levels { Level }
+
+test "a line runs from a village's first noon to its present one, and the ends span the spread" (
+  level: Level,
+  waits: List<TimeOfDay>,
+) {
+  var played = Week(level.valley())
+  for minutes in waits {
+    for _ in 0..minutes { played.tick() }
+    _ = played.ring()
+  }
+
+  (low, high) = extent(played)
+  tonight = played.tonight()
+  var ends = List<Int>()
+  for i, village in played.valley.villages {
+    (before, after) = (past(played, i), future(played, tonight, i))
+    expect clock.time_of_day(before[0].noon) == village.first_noon
+    expect before.last() == after[0] and clock.time_of_day(after[0].noon) == played.noons[i]
+    expect clock.time_of_day(after[after.size - 1].noon) == tonight.noons[i]
+    expect before.all(mark => low < mark.noon < high)
+    ends.push(after[0].noon)
+  }
+
+  ends.sort()
+  expect ends[ends.size - 1] - ends[0] == played.spread()
+}
