@@ -70,7 +70,10 @@ main {
 /* The invitation lies over the chart, which is empty until the week starts. */
 .under-map { display: grid }
 .under-map > * { grid-area: 1 / 1; min-width: 0 }
-.under-map > .notice { z-index: 1; align-self: center; margin: 0 24px 0 22% }
+.under-map > .invitation { z-index: 1; align-self: center; margin: 0 24px 0 22% }
+
+.stars { margin-left: auto; color: var(--gold) }
+.stars span { color: var(--mist) }
 
 .hint {
   margin: auto 0;

@@ -5,14 +5,16 @@ import ./controls { Pacing, Readings, Rope }
 import ./dial_view { Dial }
 import ./game
 import ./map_view { ValleyMap }
-import ./notices { Invitation }
+import ./notices { Invitation, Result }
 import ./outlook { Outlook }
+import ./picker { ValleyPicker }
 import ./rules/levels
 
 view Page() {
   <div class="page dark">
     <header>
       <h1>"When Is Noon"</h1>
+      <ValleyPicker/>
       <button class="ghost icon" aria-label="Start over" on.click={game.visit(game.level)}>
         <Icon name={icons.rotate_ccw}/>
       </button>
@@ -22,10 +24,14 @@ view Page() {
       <section class="panel belfry" aria-label="Your belfry">
         <Readings/>
         <Dial/>
-        <Outlook/>
-        <Rope/>
-        <Pacing/>
-        <p class="hint">{levels.hint(game.level)}</p>
+        if game.is_over {
+          <Result/>
+        } else {
+          <Outlook/>
+          <Rope/>
+          <Pacing/>
+          <p class="hint">{levels.hint(game.level)}</p>
+        }
       </section>
       <div class="under-map">
         <Chart/>

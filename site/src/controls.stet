@@ -19,9 +19,7 @@ pub view Rope() {
   // A disabled button would drop the focus, so this one only says that it is.
   <button id="rope" class="rope" aria-disabled={not game.can_ring} on.click={game.ring()}>
     <Icon name={icons.bell_ring}/>
-    if game.is_over {
-      "The week is over"
-    } else if game.current.ring_on(day_of(game.current.now)) is some(time) {
+    if game.current.ring_on(day_of(game.current.now)) is some(time) {
       "Rung today at {clock_time(time)}"
     } else {
       "Ring the bell"

@@ -1,4 +1,5 @@
 // The week that's being played, and how fast its time passes.
+import ./records
 import ./rules/forecast
 import ./rules/levels { Level }
 import ./rules/week { Week }
@@ -13,8 +14,8 @@ const longest_frame_ms = 250.0
 
 pub type Pace = waiting | running | hurrying | paused
 
-pub var level = Level.three_steeples
-pub var current = Week(Level.three_steeples.valley())
+pub var level = records.first_unwon()
+pub var current = Week(@level.valley())
 pub var pace = Pace.waiting
 
 pub live is_over = @current.outcome != :undecided
@@ -52,7 +53,9 @@ pub fn ring() {
 }
 
 fn pass_minute() {
+  if @is_over { return }
   @current.tick()
+  if @current.outcome == :together { records.add_win(@level, @current.nightly_spreads.size) }
 
   // Hurrying ends at midnight, so that it never costs the next day's ring.
   if @pace == :hurrying and @current.time() == 0 { @pace = :running }

@@ -1,4 +1,4 @@
-.notice {
+.invitation {
   display: flex;
   flex-wrap: wrap;
   align-items: center;
@@ -11,10 +11,21 @@
   box-shadow: 0 10px 40px #0008;
 }
 
-p {
-  flex: 1 1 16rem;
-  margin: 0;
+.invitation p { flex: 1 1 16rem }
+
+.result {
+  display: grid;
+  flex: 1;
+  place-items: center;
+  gap: 12px;
+  padding: 8px 0;
+  text-align: center;
 }
+
+.result strong { font-size: 1.8rem }
+.result :global(.stars) { display: block; font-size: 2.4rem }
+
+p { margin: 0 }
 
 strong {
   display: block;

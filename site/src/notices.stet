@@ -1,7 +1,9 @@
-// What the player is told before a week.
+// What the player is told before a week, and after it.
 import icons { Icon }
 import ./game
+import ./picker { Stars }
 import ./rules/week { close_enough }
+import ./words { duration }
 
 fn start() {
   game.start_or_pause()
@@ -9,7 +11,7 @@ fn start() {
 }
 
 pub view Invitation() {
-  <section class="notice" aria-label="The aim">
+  <section class="invitation" aria-label="The aim">
     <p>
       <strong>"Every village keeps its own noon."</strong>
       " You get one ring a day. Bring the noons within {close_enough} minutes of each other by Sunday night."
@@ -17,5 +19,31 @@ pub view Invitation() {
     <button class="primary" autofocus on.click={start()}>
       <Icon name={icons.play}/>"Start the week"
     </button>
+  </section>
+}
+
+pub view Result() {
+  live spread = duration(game.current.spread())
+  live days = game.current.nightly_spreads.size
+
+  <section class="result" role="alert">
+    if game.current.outcome == :together {
+      <p>
+        <strong>"The valley agrees. " <Stars count={game.level.stars(@days)}/></strong>
+        "The noons came within {@spread} of each other in {@days} days. Par is {game.level.par}."
+      </p>
+      <footer class="row">
+        <button on.click={game.visit(game.level)}>"Play again"</button>
+        if game.level.next() is some(next) {
+          <button class="primary" on.click={game.visit(next)}>"Next valley"</button>
+        }
+      </footer>
+    } else {
+      <p>
+        <strong>"Still arguing."</strong>
+        "The week ended with the noons {@spread} apart, and they had to be within {close_enough}m."
+      </p>
+      <button class="primary" on.click={game.visit(game.level)}>"Try again"</button>
+    }
   </section>
 }

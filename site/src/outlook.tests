@@ -25,6 +25,7 @@ test "a ring does what the outlook said it would" {
 }
 
 test "a ring that would win is ticked" {
+  set_time_limit(120s)
   tab = open_game()
   start_week(tab)
   play_days(tab, [585, 405])

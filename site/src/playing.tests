@@ -26,7 +26,7 @@ pub fn wait_until(tab: BrowserTab, minute: Int) {
 
 pub fn finish_day(tab: BrowserTab) {
   tab.click("Hurry")
-  while tab.attribute("Hurry", "aria-pressed") == "true" { wait(250ms) }
+  while tab.is_visible(css(".pacing [aria-pressed=true]")) { wait(250ms) }
 }
 
 pub fn play_days(tab: BrowserTab, rings: [Int]) {
@@ -41,4 +41,9 @@ pub fn play_days(tab: BrowserTab, rings: [Int]) {
 pub fn hex_at(tab: BrowserTab, canvas: Str, x: F64, y: F64) -> Text {
   color = tab.color_at(css(canvas), x, y)
   "#{color.r.hex(2)}{color.g.hex(2)}{color.b.hex(2)}"
+}
+
+pub fn visit_valley(tab: BrowserTab, title: Str) {
+  tab.click(css("#valleys"))
+  tab.click(css("[role=option]", showing: title))
 }

@@ -15,6 +15,13 @@ pub table Level  | title: Str        | par: Int {
 
 pub fn Level.next(self) -> Level? { Level.all.get(Int(self) + 1) }
 
+// The stars for a win that took this many days.
+pub fn Level.stars(self, days: Int) -> Int {
+  if days <= @par { 3 } else if days == @par + 1 { 2 } else { 1 }
+}
+
+expect [2, 3, 4, 5, 7].map(days => Level.three_steeples.stars(days)) == [3, 3, 2, 1, 1]
+
 pub table hint(level: Level) -> Str {
   :three_steeples => "Land your ring between the early noons and the late one, and it pulls both ways."
   :long_meadow    => "Your sound takes an hour to reach Amble, and three to reach Coldharbor. Ring early."

@@ -1,0 +1,67 @@
+import test_tabs { BrowserTab, css, wait }
+import ./playing { finish_day, open_game, play_days, read, start_week, visit_valley, wait_until }
+
+with test_tabs
+
+fn stars_listed(tab: BrowserTab) -> Text {
+  tab.click(css("#valleys"))
+  stars = tab.texts(css("[role=option] .stars"))
+  tab.press("escape")
+  stars[..2].join(" ")
+}
+
+test "a win in par earns three stars, which outlast a reload" {
+  set_time_limit(120s)
+  tab = open_game()
+  start_week(tab)
+  play_days(tab, [585, 405, 225])
+  wait(2s)
+  expect read(tab, "#day, #time, #spread") == "Wednesday | 24:00 | 15m"
+  expect read(tab, ".result p")
+    == "The valley agrees. ★★★ The noons came within 15m of each other in 3 days. Par is 3."
+  tab.click("Next valley")
+  expect read(tab, "#valleys, #day, #spread") == "2. The Long Meadow | Monday | 7h 30m"
+  tab.reload()
+  expect read(tab, "#valleys") == "2. The Long Meadow"
+  expect stars_listed(tab) == "★★★ ☆☆☆"
+}
+
+test "a slower win doesn't replace a quicker one" {
+  set_time_limit(120s)
+  tab = open_game()
+  tab.store(:local, "records", `{"fewest_days":{"three_steeples":3}}`)
+  start_week(tab)
+  finish_day(tab)
+  play_days(tab, [585, 405, 225])
+  expect read(tab, ".result .stars") == "★★☆"
+  expect stars_listed(tab) == "★★★ ☆☆☆"
+}
+
+test "a silent week is lost on Sunday night, and can be tried again" {
+  set_time_limit(120s)
+  tab = open_game()
+  start_week(tab)
+  for _ in 0..7 { finish_day(tab) }
+  expect read(tab, "#day, #time") == "Sunday | 24:00"
+  expect read(tab, ".result p")
+    == "Still arguing. The week ended with the noons 3h 17m apart, and they had to be within 30m."
+  expect stars_listed(tab) == "☆☆☆ ☆☆☆"
+  tab.click("Try again")
+  expect read(tab, "#day, #time, #spread") == "Monday | 00:00 | 5h 20m"
+}
+
+test "leaving a valley while a ring is in the air leaves the ring behind" {
+  tab = open_game()
+  visit_valley(tab, "Seven Bells")
+  start_week(tab)
+  wait_until(tab, 60)
+  tab.click("Ring the bell")
+  tab.click("Hurry")
+  visit_valley(tab, "Three Steeples")
+  start_week(tab)
+  wait_until(tab, 240)
+  expect read(tab, "#spread, #rope") == "5h 20m | Ring the bell"
+  tab.click("Start over")
+  wait(2s)
+  expect read(tab, "#time") == "00:00" and tab.is_focused("Start the week")
+}

@@ -1,0 +1,26 @@
+// The list of valleys.
+import widgets/menus
+import ./game
+import ./records
+import ./rules/levels { Level }
+
+pub view ValleyPicker() {
+  <menus.Select id="valleys" popup_label="Valleys">
+    view label() { "{Int(game.level) + 1}. {game.level.title}" }
+    for level in Level.all {
+      <menus.Option
+        selected={level == game.level}
+        on.click={if level != game.level { game.visit(level) }}
+      >
+        "{Int(level) + 1}. {level.title} "
+        <Stars count={records.stars_in(level)}/>
+      </menus.Option>
+    }
+  </menus.Select>
+}
+
+pub view Stars(count: Int) {
+  <span class="stars" role="img" aria-label="{count} of 3 stars">
+    {"★".repeat(count)}<span>{"☆".repeat(3 - count)}</span>
+  </span>
+}
