@@ -1,5 +1,4 @@
 // When Is Noon: ring one bell a day, to bring a valley's clocks together.
-import icons { Icon }
 import ./chart_view { Chart }
 import ./controls { Pacing, Readings, Rope }
 import ./dial_view { Dial }
@@ -9,16 +8,11 @@ import ./notices { Invitation, Result }
 import ./outlook { Outlook }
 import ./picker { ValleyPicker }
 import ./rules/levels
+import ./toolbar { Toolbar }
 
 view Page() {
   <div class="page dark">
-    <header>
-      <h1>"When Is Noon"</h1>
-      <ValleyPicker/>
-      <button class="ghost icon" aria-label="Start over" on.click={game.visit(game.level)}>
-        <Icon name={icons.rotate_ccw}/>
-      </button>
-    </header>
+    <Toolbar/>
     <main>
       <ValleyMap/>
       <section class="panel belfry" aria-label="Your belfry">

@@ -1,4 +1,6 @@
 // The week that's being played, and how fast its time passes.
+import ./chimes
+import ./paint/festival
 import ./records
 import ./rules/forecast
 import ./rules/levels { Level }
@@ -18,6 +20,9 @@ pub var level = records.first_unwon()
 pub var current = Week(@level.valley())
 pub var pace = Pace.waiting
 
+// How long the valley has been celebrating, in the game's minutes.
+pub var festival_minutes = 0
+
 pub live is_over = @current.outcome != :undecided
 pub live is_under_way = @pace != :waiting and not @is_over
 pub live can_ring = @is_under_way and @current.can_ring()
@@ -27,10 +32,12 @@ pub fn visit(chosen: Level) {
   @level = chosen
   @current = Week(chosen.valley())
   @pace = :waiting
+  @festival_minutes = 0
 }
 
 pub fn start_or_pause() {
   if @is_over { return }
+  chimes.wake()
   @pace = if @pace is :waiting | :paused { :running } else { :paused }
 }
 
@@ -49,12 +56,15 @@ pub fn step() {
 
 pub fn ring() {
   if not @is_under_way or not @current.ring() { return }
+  chimes.strike(:tower)
   if @pace == :paused { @pace = :running }
 }
 
 fn pass_minute() {
   if @is_over { return }
+  rung_before = @current.peals.size
   @current.tick()
+  for peal in @current.peals[rung_before..] { chimes.strike(peal.bell) }
   if @current.outcome == :together { records.add_win(@level, @current.nightly_spreads.size) }
 
   // Hurrying ends at midnight, so that it never costs the next day's ring.
@@ -76,5 +86,20 @@ task keep_time {
       pass_minute()
       minutes_due = if @pace == pace_then { minutes_due - 1.0 } else { 0.0 }
     }
+  }
+}
+
+task celebrate {
+  run while @current.outcome == :together
+
+  for minute in festival.strokes {
+    seconds_from_now = F64(minute) / minutes_per_ms / 1000.0
+    for i in 0..@current.noons.size { chimes.strike(:village(i), seconds_from_now) }
+  }
+
+  first_frame = await Window.next_frame()
+  while @festival_minutes < festival.length {
+    frame = await Window.next_frame()
+    @festival_minutes = ((frame - first_frame) * minutes_per_ms).to_int_clamped(0, festival.length)
   }
 }

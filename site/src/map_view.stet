@@ -3,8 +3,9 @@ import browser
 import ./easel { keep_painted }
 import ./game
 import ./paint/colors { village_color }
+import ./paint/festival
 import ./paint/life
-import ./paint/shapes { fit_to_screen }
+import ./paint/shapes { Pen, fit_to_screen }
 import ./paint/scenery
 import ./paint/spot { Spot, spot_of, xy }
 import ./rules/land
@@ -17,7 +18,7 @@ pub view ValleyMap() {
       id="life"
       role="img"
       aria-label="A map of {game.level.title}"
-      on.mount={await keep_painted(element, pen => life.paint(pen, game.current))}
+      on.mount={await keep_painted(element, pen => paint_life(pen))}
     ></canvas>
     <Signposts/>
     for i, village in game.current.valley.villages key i {
@@ -51,6 +52,13 @@ view Label(spot: Spot, children: view(), ...div) {
   >
     children()
   </div>
+}
+
+fn paint_life(pen: Pen) {
+  life.paint(pen, game.current)
+  if game.festival_minutes > 0 {
+    festival.paint(pen, game.current.valley, game.festival_minutes)
+  }
 }
 
 fn show_scenery(canvas: HTMLCanvasElement) {

@@ -15,7 +15,13 @@ test "a win in par earns three stars, which outlast a reload" {
   tab = open_game()
   start_week(tab)
   play_days(tab, [585, 405, 225])
-  wait(2s)
+
+  // This pixel is in the wake of Cray's ring one second into the festival, and is dark again after.
+  night = tab.color_at(css("#life"), 653.0, 391.0)
+  wait(1s)
+  expect tab.color_at(css("#life"), 653.0, 391.0).r > night.r + 30
+  wait(10s)
+  expect tab.color_at(css("#life"), 653.0, 391.0) == night
   expect read(tab, "#day, #time, #spread") == "Wednesday | 24:00 | 15m"
   expect read(tab, ".result p")
     == "The valley agrees. ★★★ The noons came within 15m of each other in 3 days. Par is 3."

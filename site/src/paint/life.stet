@@ -35,12 +35,12 @@ pub fn paint(pen: Pen, shown: Week) {
 // This is 0 by day and 1 by night. A week opens in daylight, so that the land can be studied.
 fn darkness(shown: Week) -> F64 {
   sun_depth = (F64(shown.time()) / F64(minutes_per_day) * tau).cos()
-  min((0.4 + sun_depth * 1.4).clamp(0.0, 1.0), F64(shown.now) / 45.0)
+  min((0.3 + sun_depth * 2.0).clamp(0.0, 1.0), F64(shown.now) / 45.0)
 }
 
 fn paint_night(pen: Pen, dark: F64) {
-  twilight = 4.0 * dark * (1.0 - dark)
-  for color in [faded("#ff8a4a", twilight * 0.2), faded("#101a52", dark * 0.66)] {
+  twilight = 6.0 * dark * (1.0 - dark).powi(2)
+  for color in [faded("#ff8a4a", twilight * 0.16), faded("#04105e", dark * 0.66)] {
     box(pen, xy(0.0, 0.0), F64(land.width), F64(land.height) + 2.0, color)
   }
 }

@@ -29,7 +29,7 @@ pub fn paint(pen: Pen, shown: Week) {
   }
 }
 
-fn paint_ring(pen: Pen, peal: Peal, age: Int, ridges: [Ridge]) {
+pub fn paint_ring(pen: Pen, peal: Peal, age: Int, ridges: [Ridge]) {
   (center, radius, color) = (spot_of(peal.from), F64(age * sound_speed), bell_color(peal.bell))
   weight = if peal.bell == :tower { 2.0 } else { 1.0 }
   pen.save()

@@ -1,0 +1,24 @@
+// The bar along the top of the page.
+import icons { Icon }
+import widgets/tooltips
+import ./chimes
+import ./game
+import ./picker { ValleyPicker }
+
+pub view Toolbar() {
+  <header>
+    <h1>"When Is Noon"</h1>
+    <ValleyPicker/>
+    <Tool label="Start over" on.click={game.visit(game.level)}>
+      <Icon name={icons.rotate_ccw}/>
+    </Tool>
+    <Tool label={if chimes.is_muted { "Unmute" } else { "Mute" }} on.click={chimes.toggle()}>
+      <Icon name={if chimes.is_muted { icons.volume_x } else { icons.volume_2 }}/>
+    </Tool>
+    <tooltips.Tooltips/>
+  </header>
+}
+
+view Tool(label: Str, children: view(), ...button) {
+  <button class="ghost icon" aria-label={label} data-tip={label} ...>children()</button>
+}
