@@ -3,6 +3,7 @@ import ./chart_view { Chart }
 import ./controls { Pacing, Readings, Rope }
 import ./dial_view { Dial }
 import ./game
+import ./keyboard
 import ./map_view { ValleyMap }
 import ./notices { Invitation, Result }
 import ./outlook { Outlook }
@@ -11,7 +12,7 @@ import ./rules/levels
 import ./toolbar { Toolbar }
 
 view Page() {
-  <div class="page dark">
+  <div class="page dark" on.keydown={keyboard.press(event)}>
     <Toolbar/>
     <main>
       <ValleyMap/>

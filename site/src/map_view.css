@@ -35,3 +35,14 @@ canvas {
   color: #4a3708;
   font-size: max(8px, 1.25cqw);
 }
+
+.tower button {
+  display: block;
+  width: 8cqw;
+  height: 11cqw;
+  background: none;
+  cursor: pointer;
+  pointer-events: auto;
+}
+
+.tower button:disabled { cursor: default }

@@ -62,3 +62,11 @@ test "a ring is drawn as far as its sound has gone, and not behind a ridge" {
   expect color_on(tab, "#life", 468.0, 519.0).a > 150
   expect color_on(tab, "#life", 533.0, 250.0).a == 0
 }
+
+test "a click on the tower rings it" {
+  tab = open_game()
+  start_week(tab)
+  wait_until(tab, 60)
+  tab.click("Your tower")
+  expect read(tab, "#rope") == "Rung today at 01:00" and tab.is_disabled("Your tower")
+}

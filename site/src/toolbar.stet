@@ -8,7 +8,12 @@ import ./picker { ValleyPicker }
 pub view Toolbar() {
   <header>
     <h1>"When Is Noon"</h1>
-    <ValleyPicker/>
+    // The list has its own uses for Space and for letters, so the game mustn't hear them.
+    <div
+      on.keydown={if not Window.find("[role=option]", "").is_empty() { event.stop_propagation() }}
+    >
+      <ValleyPicker/>
+    </div>
     <Tool label="Start over" on.click={game.visit(game.level)}>
       <Icon name={icons.rotate_ccw}/>
     </Tool>

@@ -1,0 +1,32 @@
+// The keys that play the game.
+import widgets/shortcuts { Command }
+import ./game
+
+pub type Move = ring | pause | step | hurry
+
+pub const commands: List<Command<Move>> = [
+  Command { id: Move.ring, label: "Ring the bell", keys: "space" },
+  Command { id: Move.pause, label: "Pause or resume", keys: "p" },
+  Command { id: Move.step, label: "Step ten minutes", keys: "right" },
+  Command { id: Move.hurry, label: "Hurry to midnight", keys: "h" },
+]
+
+var listener = shortcuts.Listener()
+
+pub fn press(event: KeyEvent) {
+  // A key that's held down would otherwise spend each day's ring on the stroke of midnight.
+  if event.repeat and event.key is " " | "Enter" {
+    event.prevent_default()
+    return
+  }
+
+  if not game.is_under_way { return }
+  move = @listener.press(event, commands) else return
+  if event.repeat and move != :step { return }
+  match move {
+    :ring => game.ring()
+    :pause => game.start_or_pause()
+    :step => game.step()
+    :hurry => game.toggle_hurry()
+  }
+}

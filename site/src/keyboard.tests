@@ -1,0 +1,52 @@
+import test_tabs { css, wait }
+import ./playing { finish_day, open_game, read, start_week, wait_until }
+
+with test_tabs
+
+test "a day can be played with the keys alone" {
+  tab = open_game()
+  tab.press("space")
+  wait_until(tab, 60)
+  tab.press("p")
+  wait(1s)
+  tab.key_down("right")
+  tab.key_repeat("right")
+  tab.key_up("right")
+  tab.press("space")
+  expect read(tab, "#rope") == "Rung today at 01:20"
+  tab.press("h")
+  wait(5s)
+  expect read(tab, "#day") == "Tuesday"
+}
+
+test "a key that's held through midnight doesn't spend the next ring" {
+  key = each("space", "enter")
+  tab = open_game()
+  start_week(tab)
+  wait_until(tab, 60)
+  tab.key_down(key)
+  expect read(tab, "#rope") == "Rung today at 01:00"
+  finish_day(tab)
+  tab.focus(css("#rope"))
+  tab.key_repeat(key)
+  tab.key_up(key)
+  expect read(tab, "#day, #rope") == "Tuesday | Ring the bell"
+}
+
+test "Space rings even after another button was clicked, and leaves that button alone" {
+  tab = open_game()
+  start_week(tab)
+  wait_until(tab, 60)
+  tab.click("Mute")
+  tab.press("space")
+  expect read(tab, "#rope") == "Rung today at 01:00" and tab.is_visible("Unmute")
+}
+
+test "the list of valleys keeps its own keys" {
+  tab = open_game()
+  start_week(tab)
+  tab.click(css("#valleys"))
+  tab.press("down")
+  tab.press("space")
+  expect read(tab, "#valleys") == "2. The Long Meadow"
+}
