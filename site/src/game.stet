@@ -41,6 +41,10 @@ pub fn start_or_pause() {
   @pace = if @pace is :waiting | :paused { :running } else { :paused }
 }
 
+pub fn pause() {
+  if @is_under_way { @pace = :paused }
+}
+
 pub fn toggle_hurry() {
   if @is_under_way {
     @pace = if @pace == :hurrying { :running } else { :hurrying }

@@ -3,9 +3,17 @@ import icons { Icon }
 import widgets/tooltips
 import ./chimes
 import ./game
+import ./help { Help }
 import ./picker { ValleyPicker }
 
 pub view Toolbar() {
+  var shows_help = false
+
+  fn open_help() {
+    game.pause()
+    @shows_help = true
+  }
+
   <header>
     <h1>"When Is Noon"</h1>
     // The list has its own uses for Space and for letters, so the game mustn't hear them.
@@ -20,6 +28,10 @@ pub view Toolbar() {
     <Tool label={if chimes.is_muted { "Unmute" } else { "Mute" }} on.click={chimes.toggle()}>
       <Icon name={if chimes.is_muted { icons.volume_x } else { icons.volume_2 }}/>
     </Tool>
+    <Tool label="How to play" on.click={open_help()}>
+      <Icon name={icons.circle_question_mark}/>
+    </Tool>
+    if @shows_help { <Help on.close={@shows_help = false}/> }
     <tooltips.Tooltips/>
   </header>
 }

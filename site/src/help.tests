@@ -1,0 +1,25 @@
+import test_tabs { wait }
+import ./playing { open_game, read, start_week, visit_valley, wait_until }
+
+with test_tabs
+
+test "the help says who hears whom" {
+  tab = open_game()
+  visit_valley(tab, "In the Lee")
+  tab.click("How to play")
+  expect read(tab, "tbody tr")
+    == "Ashcombe never Bramble | Bramble 1h 41m Ashcombe | Clover 1h 40m Dimity | Dimity 1h 43m Clover"
+  tab.click("Close")
+  expect tab.is_visible("Start the week")
+}
+
+test "reading the help costs no time" {
+  tab = open_game()
+  start_week(tab)
+  wait_until(tab, 60)
+  tab.click("How to play")
+  tab.press("h")
+  wait(5s)
+  tab.press("escape")
+  expect read(tab, "#time") == "01:00" and tab.is_visible("Resume")
+}
