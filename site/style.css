@@ -13,7 +13,7 @@
   --mist: #a9b2d0;
 }
 
-html, body { background: var(--night) }
+body { min-height: 100dvh; background: var(--night) }
 
 .page {
   --background: var(--night);
@@ -25,7 +25,8 @@ html, body { background: var(--night) }
   --border: #333d68;
   --muted-foreground: var(--mist);
 
-  max-width: 1240px;
+  /* The map narrows in a short window, so that the chart stays in sight below it. */
+  max-width: clamp(960px, 178vh - 180px, 1700px);
   margin: auto;
   padding: 0 16px 32px;
   background: var(--night);
@@ -49,7 +50,7 @@ h1 {
 
 main {
   display: grid;
-  grid-template-columns: minmax(0, 1fr) 350px;
+  grid-template-columns: minmax(0, 1fr) clamp(320px, 29%, 440px);
   grid-template-rows: auto 1fr;
   gap: 12px;
 }
@@ -68,11 +69,10 @@ main {
 }
 
 /* The invitation lies over the chart, which is empty until the week starts. */
-.under-map { display: grid }
-.under-map > * { grid-area: 1 / 1; min-width: 0 }
-.under-map > .invitation { z-index: 1; align-self: center; margin: 0 24px 0 22% }
+.drift, .invitation { grid-area: 2 / 1 }
+.invitation { z-index: 1; align-self: center; margin: 0 24px 0 22% }
 
-.stars { margin-left: auto; color: var(--gold) }
+.stars { color: var(--gold) }
 .stars span { color: var(--mist) }
 
 .hint {
@@ -85,8 +85,17 @@ main {
 @media (width < 860px) {
   main { grid-template-columns: minmax(0, 1fr) }
   .page { padding-inline: 8px }
-  .belfry { grid-row: auto }
+  .belfry { grid-area: 2 / 1 }
 
   /* On a phone, the bell has to be in reach while the map is in sight. */
   .belfry figure { order: 1 }
+  .hint { order: 2 }
+
+  .drift { grid-row: 3 }
+  .invitation { align-self: start; min-height: 16.5rem; margin: 0 }
+}
+
+@media (width < 540px) {
+  h1 { width: 100%; font-size: 1.5rem }
+  .picker { margin-right: auto }
 }

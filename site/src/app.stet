@@ -28,10 +28,8 @@ view Page() {
           <p class="hint">{levels.hint(game.level)}</p>
         }
       </section>
-      <div class="under-map">
-        <Chart/>
-        if game.pace == :waiting { <Invitation/> }
-      </div>
+      <Chart/>
+      if game.pace == :waiting { <Invitation/> }
     </main>
   </div>
 }

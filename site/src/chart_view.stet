@@ -8,7 +8,7 @@ import ./rules/week { day_of, days_per_week }
 import ./words { clock_time, day_names, duration }
 
 pub view Chart() {
-  <section class="panel" aria-label="The week's drift">
+  <section class="panel drift" aria-label="The week's drift">
     <header>
       <h2>"When each village strikes noon"</h2>
       if game.current.can_ring() { <p>"Dotted: if you ring now"</p> }

@@ -2,7 +2,7 @@ figure { margin: 0 }
 
 canvas {
   display: block;
-  width: min(100%, 340px);
+  width: min(100%, max(230px, 100vh - 440px));
   aspect-ratio: 1;
   margin: 0 auto 6px;
 }

@@ -2,16 +2,16 @@
   display: flex;
   flex-wrap: wrap;
   align-items: center;
-  justify-content: center;
+  place-content: center;
   gap: 10px 24px;
   padding: 16px 22px;
   border: 1px solid #ffd76a55;
   border-radius: 14px;
-  background: #171d38f5;
+  background: #171d38;
   box-shadow: 0 10px 40px #0008;
 }
 
-.invitation p { flex: 1 1 16rem }
+.invitation p { flex: 1 1 13rem }
 
 .result {
   display: grid;
@@ -20,6 +20,7 @@
   gap: 12px;
   padding: 8px 0;
   text-align: center;
+  text-wrap: balance;
 }
 
 .result strong { font-size: 1.8rem }

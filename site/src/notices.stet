@@ -15,6 +15,7 @@ pub view Invitation() {
     <p>
       <strong>"Every village keeps its own noon."</strong>
       " You get one ring a day. Bring the noons within {close_enough} minutes of each other by Sunday night."
+      " Ring when the dial's hollow circles draw close."
     </p>
     <button class="primary" autofocus on.click={start()}>
       <Icon name={icons.play}/>"Start the week"

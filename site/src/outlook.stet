@@ -5,7 +5,7 @@ import ./rules/week { Week }
 import ./words { duration }
 
 // A spread of this many minutes fills its bar.
-const full_bar = 900.0
+const full_bar = 1200.0
 
 pub view Outlook() {
   <div class="outlook">

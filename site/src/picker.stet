@@ -12,8 +12,8 @@ pub view ValleyPicker() {
         selected={level == game.level}
         on.click={if level != game.level { game.visit(level) }}
       >
-        "{Int(level) + 1}. {level.title} "
         <Stars count={records.stars_in(level)}/>
+        "{Int(level) + 1}. {level.title}"
       </menus.Option>
     }
   </menus.Select>

@@ -18,6 +18,7 @@ pub view Toolbar() {
     <h1>"When Is Noon"</h1>
     // The list has its own uses for Space and for letters, so the game mustn't hear them.
     <div
+      class="picker"
       on.keydown={if not Window.find("[role=option]", "").is_empty() { event.stop_propagation() }}
     >
       <ValleyPicker/>
