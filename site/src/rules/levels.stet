@@ -46,11 +46,11 @@ pub fn Level.valley(self) -> Valley {
     :long_meadow => Valley {
       tower: at(200, 440),
       villages: [
-        village("Amble", at(150, 200), 16, 30),
-        village("Barley", at(740, 250), 9, 0),
-        village("Coldharbor", at(890, 160), 13, 50),
+        village("Amble", at(200, 160), 16, 30),
+        village("Barley", at(740, 410), 9, 0),
+        village("Coldharbor", at(880, 220), 13, 50),
       ],
-      ridges: range([at(470, 30), at(430, 150), at(470, 300)]),
+      ridges: range([at(470, 30), at(430, 150), at(470, 305)]),
     }
     :three_dales => Valley {
       tower: at(500, 315),

@@ -5,7 +5,7 @@ import ./week { Week }
 pub fn winning_rings(level: Level) -> (List<Int>, Int) {
   match level {
     :three_steeples => ([585, 405, 225], 15)
-    :long_meadow => ([570, 390, 915], 5)
+    :long_meadow => ([585, 555, 1005], 2)
     :three_dales => ([705, 480, 735, 780], 27)
     :the_lee => ([810, 990, 1005, 885], 17)
     :all_hours => ([1290, 1260, 1215, 1050, 1095], 22)
