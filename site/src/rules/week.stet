@@ -39,7 +39,11 @@ pub type Week {
     }
   }
   claim if @outcome == :undecided { @now < minutes_per_week }
-  claim if @outcome == :apart { @now == minutes_per_week }
+
+  // Nobody loses early, or with the noons together, and nobody wins with them apart.
+  claim if @outcome == :apart {
+    @now == minutes_per_week and clock.span_of(@noons).length > close_enough
+  }
   claim if @outcome == :together {
     every a in @noons {
       every b in @noons { clock.distance(a, b) <= close_enough }
