@@ -56,5 +56,5 @@ li {
 @media (width < 640px) {
   .days { min-height: 3lh; font-size: 0.68rem }
   li > * { width: 100% }
-  p { display: none }
+  p, .rung :global(svg) { display: none }
 }
