@@ -1,13 +1,13 @@
 import test_tabs { BrowserTab, css }
-import ./playing { finish_day, hex_at, open_game, play_days, read, start_week }
+import ./playing { finish_day, hex_at, open_game, play_days, read, start_week, wait_until }
 
 with test_tabs
 
-// The chart's color at a time of the week and a noon, on an axis that runs from 06:00 to 18:00.
-fn color_at(tab: BrowserTab, minute: Int, noon: Int) -> Text {
+// The chart's color at a time of the week and a noon, on an axis of twelve hours up to `top`.
+fn color_at(tab: BrowserTab, minute: Int, noon: Int, top: Int = 1080) -> Text {
   frame = tab.bounding_box(css("#chart"))
   x = 44.0 + (frame.width - 50.0) * F64(minute) / 10080.0
-  y = 8.0 + (frame.height - 16.0) * F64(1080 - noon) / 720.0
+  y = 8.0 + (frame.height - 16.0) * F64(top - noon) / 720.0
   hex_at(tab, "#chart", x, y)
 }
 
@@ -20,6 +20,16 @@ test "a village's line steps when the sound arrives, and not when it's rung" {
   expect color_at(tab, 520, 887) != cray and color_at(tab, 620, 887) == cray
   expect color_at(tab, 200, 700) == alder and color_at(tab, 1200, 654) == alder
   expect color_at(tab, 480, 360) == "#ffd76a"
+}
+
+test "the dotted lines show what a ring would do" {
+  tab = open_game()
+  start_week(tab)
+  wait_until(tab, 480)
+
+  // Ringing now would leave Cray at 14:47. The edges of its dots are only nearly its color.
+  colors = List.filled_by(8, step => color_at(tab, 1000 + step * 12, 887, top: 1200))
+  expect colors.any(color => color.starts_with("#c") and color.ends_with("ff"))
 }
 
 test "each day's ring and spread are logged under the chart" {

@@ -70,3 +70,18 @@ test "a click on the tower rings it" {
   tab.click("Your tower")
   expect read(tab, "#rope") == "Rung today at 01:00" and tab.is_disabled("Your tower")
 }
+
+// Whether anything is painted just past the middle of the line between two places.
+fn is_joined(tab: BrowserTab, from: (F64, F64), to: (F64, F64)) -> Bool {
+  (across, down) = (to.0 - from.0, to.1 - from.1)
+  shares = List.filled_by(8, step => 0.5 + F64(step) / across.hypot(down))
+  shares.any(it => color_on(tab, "#life", from.0 + across * it, from.1 + down * it).a > 0)
+}
+
+test "a dotted line joins villages that hear each other, and not those with a ridge between" {
+  tab = open_game()
+  alder = (190.0, 310.0)
+  brook = (320.0, 150.0)
+  cray = (770.0, 230.0)
+  expect is_joined(tab, alder, brook) and not is_joined(tab, brook, cray)
+}
