@@ -23,7 +23,9 @@ steps ten minutes, and **H** hurries to midnight, which is when the noons are me
 Your bell moves a clock halfway to noon, and a village's bell moves it a quarter of the way. From six
 in the evening to six in the morning, by their own clock, keepers are drowsy: the nudge fades to
 nothing at midnight, when neither noon is the nearer. A win in par earns three stars, and one a day
-later earns two. A week that's under way isn't kept after a reload.
+later earns two. Sound that's still in the air at midnight doesn't count toward that night's
+measure, so a late ring can single out the near villages. A week that's under way isn't kept after
+a reload.
 
 ## The rules, and how they're kept
 

@@ -28,7 +28,7 @@ pub table hint(level: Level) -> Str {
   :three_dales    => "Six keepers tug at each other all day. Let the gossip do some of your work."
   :the_lee        => "Ashcombe never hears you. Move Bramble, and Bramble's bell will pass it on."
   :all_hours      => "It's always noon somewhere here. Choose a side of the day, and gather them on it."
-  :night_bell     => "A ring at noon leaves the far villages late. Try one near the keepers' midnight."
+  :night_bell     => "Gather them close, and then ring so late that only the near two hear it by midnight."
   :seven_bells    => "Two villages are out of earshot, and no two noons agree. Use all you know."
 }
 

@@ -42,3 +42,10 @@ test "the tower reaches every village but those that the hints say it doesn't" (
     else => ""
   }
 }
+
+test "the Night Bell's last ring is heard by only the near two, as its hint says" {
+  valley = Level.night_bell.valley()
+  rung_at = winning_rings(:night_bell).0[3]
+  delays = valley.villages.filter_map(it => valley.delay(valley.tower, it.place))
+  expect delays.map(delay => rung_at + delay <= 1440) == [true, true, false, false]
+}
