@@ -18,6 +18,33 @@ pub data Nudge { village: Int, bell: Bell, heard_at: Minute, before: TimeOfDay, 
 // How much later the noon became. It's negative if the noon became earlier.
 pub fn Nudge.shift(self) -> Int { clock.reading(@before, @after) }
 
+// Halfway to noon for the tower and a quarter of the way for a village, fading after six o'clock.
+// The figures are written out again here, so that a slip in the code's own can't change both.
+spec fn Nudge.keeps_the_rule(self) -> Bool {
+  heard = @heard_at % minutes_per_day
+  gap = clock.distance(@before, heard)
+  parts = if @bell == :tower { 2 } else { 4 }
+  clock.is_toward(@before, @after, heard)
+    and clock.distance(@before, @after) == min(gap, 12 * 60 - gap) / parts
+}
+
+// Whether a village's nudges take its noon from `first` to `noon`, each starting where the one
+// before it ended.
+pub spec fn leads_to(first: Int, noon: Int, village: Int, nudges: [Nudge]) -> Bool {
+  last = nudges.last() else return noon == first
+  earlier = nudges[..nudges.size - 1]
+  if last.village != village { return leads_to(first, noon, village, earlier) }
+  last.after == noon and leads_to(first, last.before, village, earlier)
+}
+
+proof fn leads_on(first: Int, middle: Int, noon: Int, village: Int, early: [Nudge], late: [Nudge]) {
+  about leads_to(first, middle, village, early), leads_to(middle, noon, village, late)
+
+  require leads_to(first, middle, village, early) and leads_to(middle, noon, village, late)
+
+  claim leads_to(first, noon, village, early + late)
+}
+
 data Arrival { village: Int, peal: Peal }
 
 pub type Week {
@@ -31,6 +58,10 @@ pub type Week {
   pub readonly outcome: Outcome = :undecided,
 }
   claim @noons.size == @valley.villages.size
+  // A noon has only ever moved by the nudges on record, and each of those was the right size.
+  claim every i, village in @valley.villages { leads_to(village.first_noon, @noons[i], i, @nudges) }
+  claim every nudge in @nudges { nudge.keeps_the_rule() and 0 < nudge.heard_at <= @now }
+
   claim every peal in @peals { peal.rung_at <= @now }
   // The tower is never rung twice in one day, however many days it was silent before.
   claim every later, b in @peals {
@@ -146,6 +177,8 @@ fn heed(arrived: [Arrival], edit noons: List<TimeOfDay>, now: Minute) -> List<Nu
   }
 
   claim every i, noon in noons { clock.is_toward((old noons)[i], noon, time_of_day(now)) }
+  claim every i, noon in noons { leads_to((old noons)[i], noon, i, result) }
+  claim every nudge in result { nudge.keeps_the_rule() and nudge.heard_at == now }
 
   var nudges = List<Nudge>()
   for arrival in arrived {
