@@ -24,6 +24,13 @@ pub fn Valley.is_arriving(self, peal: Peal, place: Point, now: Size) -> Bool {
 
   claim if result { land.has_reached(peal.from, place, now - peal.rung_at) }
 
+  // Nothing but a ridge keeps a sound from another place.
+  claim if peal.from != place and land.is_clear(@ridges, peal.from, place) {
+    result == land.is_passing(peal.from, place, now - peal.rung_at)
+  } else {
+    not result
+  }
+
   land.is_passing(peal.from, place, now - peal.rung_at) and @carries(peal.from, place)
 }
 

@@ -45,7 +45,24 @@ proof fn leads_on(first: Int, middle: Int, noon: Int, village: Int, early: [Nudg
   claim leads_to(first, noon, village, early + late)
 }
 
-data Arrival { village: Int, peal: Peal }
+data Arrival { village: Int, bell: Bell }
+
+// One arrival for each peal, at each village that its sound gets to in this minute.
+spec fn due(valley: Valley, peals: [Peal], now: Minute) -> [Arrival] {
+  peals.flat_map(peal => due_from(valley, peal, now, valley.villages.size))
+}
+
+// One peal's arrivals, among the first `count` villages.
+spec fn due_from(valley: Valley, peal: Peal, now: Minute, count: Int) -> [Arrival] {
+  claim if now - peal.rung_at > land.longest_flight { result.is_empty() }
+
+  if not (0 < count <= valley.villages.size) { return [] }
+  earlier = due_from(valley, peal, now, count - 1)
+  if not valley.is_arriving(peal, valley.villages[count - 1].place, now) { return earlier }
+  earlier + [Arrival { village: count - 1, bell: peal.bell }]
+}
+
+fn Nudge.cause(self) -> Arrival { Arrival { village: @village, bell: @bell } }
 
 pub type Week {
   pub readonly valley: Valley,
@@ -131,6 +148,12 @@ pub fn Week.tick(edit self) {
 
   claim every i, noon in @noons { clock.is_toward((old @noons)[i], noon, @time()) }
 
+  // Every sound that arrives is heeded, just once, and no nudge is forgotten.
+  claim @nudges.size >= old @nudges.size and @nudges[..old @nudges.size] == old @nudges
+  claim if old @outcome == :undecided {
+    @nudges[old @nudges.size..].map(nudge => nudge.cause()) == due(@valley, old @peals, @now)
+  }
+
   // Time passing neither rings the tower nor forgets that it was rung.
   claim @peals.size >= old @peals.size and @peals[..old @peals.size] == old @peals
   claim every peal in @peals[old @peals.size..] { peal.bell != :tower }
@@ -153,16 +176,24 @@ fn verdict(spread: Int, midnight: Minute) -> Outcome {
 
 fn arrivals(valley: Valley, peals: [Peal], now: Minute) -> List<Arrival> {
   claim every arrival in result {
-    0 <= arrival.village < valley.villages.size
-      and peals.has(arrival.peal)
-      and valley.is_arriving(arrival.peal, valley.villages[arrival.village].place, now)
+    0 <= arrival.village < valley.villages.size and any peal in peals {
+      valley.is_arriving(peal, valley.villages[arrival.village].place, now)
+    }
   }
 
+  claim result == due(valley, peals, now)
+
   var found = List<Arrival>()
-  for peal in peals {
+  for at, peal in peals {
+    invariant found == due(valley, peals[..at], now)
+
     if now - peal.rung_at > land.longest_flight { continue }
     for i, village in valley.villages {
-      if valley.is_arriving(peal, village.place, now) { found.push(Arrival { village: i, peal }) }
+      invariant found == due(valley, peals[..at], now) + due_from(valley, peal, now, i)
+
+      if valley.is_arriving(peal, village.place, now) {
+        found.push(Arrival { village: i, bell: peal.bell })
+      }
     }
   }
 
@@ -179,10 +210,11 @@ fn heed(arrived: [Arrival], edit noons: List<TimeOfDay>, now: Minute) -> List<Nu
   claim every i, noon in noons { clock.is_toward((old noons)[i], noon, time_of_day(now)) }
   claim every i, noon in noons { leads_to((old noons)[i], noon, i, result) }
   claim every nudge in result { nudge.keeps_the_rule() and nudge.heard_at == now }
+  claim result.map(nudge => nudge.cause()) == arrived
 
   var nudges = List<Nudge>()
   for arrival in arrived {
-    (village, bell) = (arrival.village, arrival.peal.bell)
+    (village, bell) = (arrival.village, arrival.bell)
     before = noons[village]
     after = clock.nudged(before, time_of_day(now), bell.loudness())
     noons[village] = after
