@@ -158,6 +158,11 @@ pub fn Week.tick(edit self) {
   claim @peals.size >= old @peals.size and @peals[..old @peals.size] == old @peals
   claim every peal in @peals[old @peals.size..] { peal.bell != :tower }
 
+  // A village's bell rings just when its own clock reads noon.
+  claim if old @outcome == :undecided {
+    are_noon_peals(@peals[old @peals.size..], @valley, @noons, @now)
+  }
+
   if @outcome != :undecided { return }
   @now += 1
   @nudges.append(heed(arrivals(@valley, @peals, @now), edit @noons, @now))
@@ -224,8 +229,18 @@ fn heed(arrived: [Arrival], edit noons: List<TimeOfDay>, now: Minute) -> List<Nu
   nudges
 }
 
+// Whether these are one peal from each village whose noon it is, and no others.
+spec fn are_noon_peals(peals: [Peal], valley: Valley, noons: [TimeOfDay], now: Minute) -> Bool {
+  time = now % minutes_per_day
+  peals.size == noons.count(noon => noon == time) and every i, village in valley.villages {
+    noons.get(i) != time or peals.has(Peal { bell: :village(i), from: village.place, rung_at: now })
+  }
+}
+
 fn noon_peals(valley: Valley, noons: [TimeOfDay], now: Minute) -> List<Peal> {
+  proved require noons.size == valley.villages.size
   claim every peal in result { peal.bell != :tower and peal.rung_at == now }
+  claim are_noon_peals(result, valley, noons, now)
 
   var peals = List<Peal>()
   for i, village in valley.villages {
