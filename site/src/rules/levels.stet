@@ -17,6 +17,9 @@ pub fn Level.next(self) -> Level? { Level.all.get(Int(self) + 1) }
 
 // The stars for a win that took this many days.
 pub fn Level.stars(self, days: Int) -> Int {
+  claim 1 <= result <= 3
+  claim (result == 3) == (days <= @par) and (result >= 2) == (days <= @par + 1)
+
   if days <= @par { 3 } else if days == @par + 1 { 2 } else { 1 }
 }
 

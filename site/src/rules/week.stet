@@ -88,6 +88,16 @@ pub type Week {
   }
   claim if @outcome == :undecided { @now < minutes_per_week }
 
+  // There's one spread for each day that's been played, and a week ends at midnight. It's won on
+  // the first night that the noons are close enough, so the spreads count the days that a win took.
+  claim @nightly_spreads.size == @now / minutes_per_day
+  claim if @outcome != :undecided {
+    @now % minutes_per_day == 0 and @nightly_spreads.last() == clock.span_of(@noons).length
+  }
+  claim every day, spread in @nightly_spreads {
+    (spread <= close_enough) == (@outcome == :together and day == @nightly_spreads.size - 1)
+  }
+
   // Nobody loses early, or with the noons together, and nobody wins with them apart.
   claim if @outcome == :apart {
     @now == minutes_per_week and clock.span_of(@noons).length > close_enough
@@ -101,6 +111,9 @@ pub type Week {
 pub fn day_of(minute: Int) -> Int { minute / minutes_per_day }
 
 pub fn Week.new(valley: Valley) -> Week {
+  claim result.valley == valley and result.now == 0 and result.outcome == :undecided
+  claim result.peals.is_empty() and result.nudges.is_empty()
+
   Week { valley, noons: valley.villages.map(village => village.first_noon) }
 }
 
@@ -161,6 +174,13 @@ pub fn Week.tick(edit self) {
   // A village's bell rings just when its own clock reads noon.
   claim if old @outcome == :undecided {
     are_noon_peals(@peals[old @peals.size..], @valley, @noons, @now)
+  }
+
+  // The noons are measured at each midnight, and the earlier nights' spreads are kept.
+  claim if old @outcome == :undecided and @now % minutes_per_day == 0 {
+    @nightly_spreads == old @nightly_spreads + [Int(clock.span_of(@noons).length)]
+  } else {
+    @nightly_spreads == old @nightly_spreads
   }
 
   if @outcome != :undecided { return }
