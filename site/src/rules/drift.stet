@@ -3,8 +3,10 @@
 // A noon that drifts through midnight mustn't jump from the chart's top to its bottom, so these
 // times run on past 24:00 and below 00:00. They're worked back from the present, so that noons that
 // are close now are drawn close, whichever way round the clock they came.
-import ./clock
-import ./week { Week }
+import ./clock { TimeOfDay, minutes_per_day }
+import ./week { Nudge, Week, leads_to }
+
+part proofs/drift
 
 // Room for the largest nudge, so that the forecast's lines mostly stay on the chart.
 const headroom = 180
@@ -13,8 +15,38 @@ const axis_step = 120
 
 pub data Mark { minute: Int, noon: Int }
 
+// The time of day that the chart's axis gives for a height.
+spec fn label(height: Int) -> Int { height.floor_mod(minutes_per_day) }
+
+// Whether a line is level but for a step at each of a village's nudges, which goes from the noon
+// before it to the noon after it by the shorter way round.
+spec fn steps_through(marks: [Mark], village: Int, nudges: [Nudge]) -> Bool {
+  last = nudges.last() else return marks.size == 1
+  earlier = nudges[..nudges.size - 1]
+  if last.village != village { return steps_through(marks, village, earlier) }
+  if marks.size < 3 { return false }
+  (level, from, to) = (marks[marks.size - 3], marks[marks.size - 2], marks[marks.size - 1])
+  from == Mark { minute: last.heard_at, noon: level.noon }
+    and to.minute == last.heard_at
+    and label(from.noon) == last.before
+    and label(to.noon) == last.after
+    and (to.noon - from.noon).abs() == clock.distance(last.before, last.after)
+    and steps_through(marks[..marks.size - 2], village, earlier)
+}
+
 // A village's noon from the start of the week until now, as a line of steps.
 pub fn past(current: Week, village: Int) -> List<Mark> {
+  require 0 <= village < current.noons.size
+  spec first_noon = current.valley.villages[village].first_noon
+  claim result.first() is some(start) and start.minute == 0 and label(start.noon) == first_noon
+  claim result.last() is some(end)
+    and end.minute == current.now
+    and label(end.noon) == current.noons[village]
+  claim result.size >= 2
+    and steps_through(result[..result.size - 1], village, current.nudges)
+    and result[result.size - 1].noon == result[result.size - 2].noon
+
+  proof shifts_add_up(first_noon, current.noons[village], village, current.nudges)
   drifted = current.nudges.filter(nudge => nudge.village == village).sum(nudge => nudge.shift())
   steps(current, village, Mark { minute: 0, noon: present_noon(current, village) - drifted })
 }
@@ -39,19 +71,42 @@ pub fn extent(current: Week) -> (Int, Int) {
 }
 
 fn present_noon(current: Week, village: Int) -> Int {
+  require 0 <= village < current.noons.size
+  claim label(result) == current.noons[village]
+
   start = clock.span_of(current.noons).start
   start + clock.minutes_until(start, current.noons[village])
 }
 
 fn steps(played: Week, village: Int, first: Mark) -> List<Mark> {
+  require 0 <= village < played.noons.size
+  spec first_noon = played.valley.villages[village].first_noon
+  spec last_noon = played.noons[village]
+  spec is_whole = first.minute == 0 and label(first.noon) == first_noon
+  claim result.size >= 2 and result[0] == first
+  claim result.last() == Mark { minute: played.now, noon: result[result.size - 2].noon }
+  claim if is_whole { label(result[result.size - 1].noon) == last_noon }
+  claim if is_whole {
+    steps_through(result[..result.size - 1], village, played.nudges)
+  }
+
   var marks: List<Mark> = [first], noon = first.noon
-  for nudge in played.nudges {
+  for at, nudge in played.nudges {
+    invariant marks.size >= 1 and marks[0] == first and marks[marks.size - 1].noon == noon
+    invariant if is_whole {
+      leads_to(first_noon, label(noon), village, played.nudges[..at])
+    }
+
+    invariant if is_whole { steps_through(marks, village, played.nudges[..at]) }
+
+    proof next_starts_there(first_noon, label(noon), village, played.nudges, at, last_noon)
     if nudge.village != village or nudge.heard_at <= first.minute { continue }
     marks.push(Mark { minute: nudge.heard_at, noon })
     noon += nudge.shift()
     marks.push(Mark { minute: nudge.heard_at, noon })
   }
 
+  proof leads_to_one_noon(first_noon, label(noon), last_noon, village, played.nudges)
   marks.push(Mark { minute: played.now, noon })
   marks
 }

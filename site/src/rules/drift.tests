@@ -1,6 +1,10 @@
 import ./clock { TimeOfDay }
 import ./levels { Level }
 
+fn on_the_clock(marks: [Mark]) -> List<(Int, TimeOfDay)> {
+  marks.map(mark => (mark.minute, clock.time_of_day(mark.noon)))
+}
+
 test "a line runs from a village's first noon to its present one, and the ends span the spread" (
   level: Level,
   waits: List<TimeOfDay>,
@@ -19,6 +23,7 @@ test "a line runs from a village's first noon to its present one, and the ends s
     expect clock.time_of_day(before[0].noon) == village.first_noon
     expect before.last() == after[0] and clock.time_of_day(after[0].noon) == played.noons[i]
     expect clock.time_of_day(after[after.size - 1].noon) == tonight.noons[i]
+    expect on_the_clock(before[..before.size - 1] + after[1..]) == on_the_clock(past(tonight, i))
     expect before.all(mark => low < mark.noon < high)
     ends.push(after[0].noon)
   }

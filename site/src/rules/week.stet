@@ -16,7 +16,12 @@ pub type Outcome = undecided | together | apart
 pub data Nudge { village: Int, bell: Bell, heard_at: Minute, before: TimeOfDay, after: TimeOfDay }
 
 // How much later the noon became. It's negative if the noon became earlier.
-pub fn Nudge.shift(self) -> Int { clock.reading(@before, @after) }
+pub fn Nudge.shift(self) -> Int {
+  claim (@before + result).floor_mod(minutes_per_day) == @after
+  claim result.abs() == clock.distance(@before, @after)
+
+  clock.reading(@before, @after)
+}
 
 // Halfway to noon for the tower and a quarter of the way for a village, fading after six o'clock.
 // The figures are written out again here, so that a slip in the code's own can't change both.
