@@ -2,6 +2,8 @@
 //
 // It's all in whole numbers, so that no rounding can favor one direction.
 
+part proofs/land
+
 pub const width = 1000
 pub const height = 560
 
@@ -26,7 +28,8 @@ pub fn squared_distance(a: Point, b: Point) -> Int {
 
 // Whether a sound that's this old has spread as far as `to`.
 pub spec fn has_reached(from: Point, to: Point, minutes: Int) -> Bool {
-  minutes >= 1 and (minutes * sound_speed) * (minutes * sound_speed) >= squared_distance(from, to)
+  (radius, across, down) = (minutes * sound_speed, to.x - from.x, to.y - from.y)
+  minutes >= 1 and radius * radius >= across * across + down * down
 }
 
 // Whether the ring of a sound that's this old is passing `to` in this very minute.
@@ -58,8 +61,31 @@ fn side(a: Point, b: Point, point: Point) -> Int {
   area.clamp(-1, 1)
 }
 
+// A point on a path and a point on a ridge, each given by how many of `parts` it is along its line.
+// Two lines between whole-numbered ends can only meet at such a fraction, so this misses nothing.
+pub spec data Meeting { along_path: Int, along_ridge: Int, parts: Int }
+
+// Whether those two are the same point.
+pub spec fn Ridge.meets_at(self, a: Point, b: Point, at: Meeting) -> Bool {
+  at.parts > 0
+    and 0 <= at.along_path <= at.parts
+    and 0 <= at.along_ridge <= at.parts
+    and a.x * at.parts + (b.x - a.x) * at.along_path
+      == @from.x * at.parts + (@to.x - @from.x) * at.along_ridge
+    and a.y * at.parts + (b.y - a.y) * at.along_path
+      == @from.y * at.parts + (@to.y - @from.y) * at.along_ridge
+}
+
+// Whether someone who walked straight from `a` to `b` would step on this ridge.
+pub spec fn Ridge.is_in_the_way(self, a: Point, b: Point) -> Bool {
+  any at: Meeting { @meets_at(a, b, at) }
+}
+
 // A sound that only grazes a ridge's end is stopped too, so none slips between two that are joined.
 fn Ridge.blocks(self, a: Point, b: Point) -> Bool {
+  claim result == @is_in_the_way(a, b)
+
+  proof sides_decide(self, a, b)
   side(a, b, @from) * side(a, b, @to) <= 0
     and side(@from, @to, a) * side(@from, @to, b) <= 0
     and overlap((a.x, b.x), (@from.x, @to.x))
@@ -71,6 +97,8 @@ fn overlap(a: (Int, Int), b: (Int, Int)) -> Bool {
 }
 
 pub fn is_clear(ridges: [Ridge], from: Point, to: Point) -> Bool {
+  claim result == every ridge in ridges { not ridge.is_in_the_way(from, to) }
+
   not ridges.any(ridge => ridge.blocks(from, to))
 }
 

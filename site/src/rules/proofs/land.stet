@@ -1,0 +1,125 @@
+// Two straight lines meet just if each has the other's ends on either side, and their boxes
+// overlap.
+part of land
+
+// Twice the area of a triangle, which is negative if its corners go the other way round.
+spec fn area(a: Point, b: Point, c: Point) -> Int {
+  (b.x - a.x) * (c.y - a.y) - (b.y - a.y) * (c.x - a.x)
+}
+
+spec fn are_opposite(m: Int, n: Int) -> Bool { m <= 0 <= n or n <= 0 <= m }
+
+spec fn straddle(a: Point, b: Point, c: Point, d: Point) -> Bool {
+  are_opposite(area(a, b, c), area(a, b, d))
+    and are_opposite(area(c, d, a), area(c, d, b))
+    and overlap((a.x, b.x), (c.x, d.x))
+    and overlap((a.y, b.y), (c.y, d.y))
+}
+
+proof fn sides_decide(ridge: Ridge, a: Point, b: Point) {
+  claim ridge.is_in_the_way(a, b) == straddle(a, b, ridge.from, ridge.to)
+
+  (c, d) = (ridge.from, ridge.to)
+  prove every at: Meeting {
+    if ridge.meets_at(a, b, at) { straddle(a, b, c, d) }
+  } by {
+    meeting_straddles(ridge, a, b, at)
+  }
+
+  if not straddle(a, b, c, d) { return }
+  if area(c, d, a) != area(c, d, b) {
+    crossing_meets(ridge, a, b)
+  } else {
+    in_line_meets(ridge, a, b)
+  }
+}
+
+proof fn meeting_straddles(ridge: Ridge, a: Point, b: Point, at: Meeting) {
+  require ridge.meets_at(a, b, at)
+  claim straddle(a, b, ridge.from, ridge.to)
+
+  (c, d) = (ridge.from, ridge.to)
+  meeting_is_in_line(a, b, c, d, at.along_path, at.along_ridge, at.parts)
+  meeting_is_in_line(c, d, a, b, at.along_ridge, at.along_path, at.parts)
+  meeting_overlaps(a.x, b.x, c.x, d.x, at.along_path, at.along_ridge, at.parts)
+  meeting_overlaps(a.y, b.y, c.y, d.y, at.along_path, at.along_ridge, at.parts)
+}
+
+proof fn meeting_is_in_line(a: Point, b: Point, c: Point, d: Point, s: Int, t: Int, n: Int) {
+  require n > 0 and 0 <= t <= n
+  require a.x * n + (b.x - a.x) * s == c.x * n + (d.x - c.x) * t
+  require a.y * n + (b.y - a.y) * s == c.y * n + (d.y - c.y) * t
+  claim are_opposite(area(a, b, c), area(a, b, d))
+
+  prove area(a, b, c) * n + (area(a, b, d) - area(a, b, c)) * t == 0
+
+  lies_between(area(a, b, c), area(a, b, d), t, n)
+}
+
+proof fn meeting_overlaps(a: Int, b: Int, c: Int, d: Int, s: Int, t: Int, n: Int) {
+  require n > 0 and 0 <= s <= n and 0 <= t <= n and a * n + (b - a) * s == c * n + (d - c) * t
+  claim min(a, b) <= max(c, d) and min(c, d) <= max(a, b)
+
+  lies_between(a, b, s, n)
+  lies_between(c, d, t, n)
+}
+
+proof fn lies_between(from: Int, to: Int, along: Int, parts: Int) {
+  require 0 <= along <= parts
+  claim min(from, to) * parts <= from * parts + (to - from) * along <= max(from, to) * parts
+}
+
+proof fn crossing_meets(ridge: Ridge, a: Point, b: Point) {
+  require straddle(a, b, ridge.from, ridge.to)
+    and area(ridge.from, ridge.to, a) != area(ridge.from, ridge.to, b)
+  claim ridge.is_in_the_way(a, b)
+
+  (c, d) = (ridge.from, ridge.to)
+  at = Meeting {
+    along_path: area(c, d, a).abs(),
+    along_ridge: area(a, b, c).abs(),
+    parts: (area(c, d, a) - area(c, d, b)).abs(),
+  }
+
+  prove ridge.meets_at(a, b, at)
+}
+
+spec fn is_on(a: Point, b: Point, p: Point) -> Bool {
+  area(a, b, p) == 0 and are_opposite(a.x - p.x, b.x - p.x) and are_opposite(a.y - p.y, b.y - p.y)
+}
+
+spec fn paces(a: Point, b: Point) -> Int { (b.x - a.x).abs() + (b.y - a.y).abs() }
+
+proof fn in_line_meets(ridge: Ridge, a: Point, b: Point) {
+  require straddle(a, b, ridge.from, ridge.to)
+    and area(ridge.from, ridge.to, a) == area(ridge.from, ridge.to, b)
+  claim ridge.is_in_the_way(a, b)
+
+  (c, d) = (ridge.from, ridge.to)
+  (path, length) = (max(paces(a, b), 1), max(paces(c, d), 1))
+  one_holds_an_end(a, b, c, d)
+  if is_on(a, b, c) {
+    paces_along(a, b, c)
+    prove ridge.meets_at(a, b, Meeting { along_path: paces(a, c), along_ridge: 0, parts: path })
+  } else if is_on(a, b, d) {
+    paces_along(a, b, d)
+    prove ridge.meets_at(a, b, Meeting { along_path: paces(a, d), along_ridge: path, parts: path })
+  } else {
+    paces_along(c, d, a)
+    prove ridge.meets_at(a, b, Meeting { along_path: 0, along_ridge: paces(c, a), parts: length })
+  }
+}
+
+proof fn one_holds_an_end(a: Point, b: Point, c: Point, d: Point) {
+  require straddle(a, b, c, d) and area(c, d, a) == area(c, d, b)
+  claim is_on(a, b, c) or is_on(a, b, d) or is_on(c, d, a)
+
+  prove area(a, b, c) == 0 and area(a, b, d) == 0
+}
+
+proof fn paces_along(a: Point, b: Point, p: Point) {
+  require is_on(a, b, p)
+  claim paces(a, p) <= paces(a, b)
+  claim (p.x - a.x) * max(paces(a, b), 1) == (b.x - a.x) * paces(a, p)
+  claim (p.y - a.y) * max(paces(a, b), 1) == (b.y - a.y) * paces(a, p)
+}
