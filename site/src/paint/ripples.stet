@@ -1,16 +1,13 @@
 // Rings of sound, and what each keeper does when one passes.
 import browser
 import math { tau }
-import ../rules/land { Ridge, longest_flight, sound_speed }
+import ../rules/land { Point, Ridge, longest_flight, sound_speed }
 import ../rules/valley { Peal }
 import ../rules/week { Nudge, Week }
 import ../words
 import ./colors { bell_color, ink }
 import ./shapes { Pen, arc, box, caption, faded, trace_path }
-import ./spot { Spot, polar, spot_of, xy }
-
-// This is well past the map's edge, from anywhere on it.
-const horizon = 3000.0
+import ./spot { Spot, spot_of, xy }
 
 // How many minutes a nudge stays on show.
 const nudge_minutes = 110
@@ -33,7 +30,7 @@ pub fn paint_ring(pen: Pen, peal: Peal, age: Int, ridges: [Ridge]) {
   (center, radius, color) = (spot_of(peal.from), F64(age * sound_speed), bell_color(peal.bell))
   weight = if peal.bell == :tower { 2.0 } else { 1.0 }
   pen.save()
-  for ridge in ridges { leave_out_shadow(pen, center, ridge) }
+  for ridge in ridges { leave_out_shadow(pen, peal.from, ridge) }
   pen.global_alpha = 1.0 - 0.7 * F64(age) / F64(longest_flight)
 
   wake = min(radius, 34.0 * weight)
@@ -50,14 +47,10 @@ pub fn paint_ring(pen: Pen, peal: Peal, age: Int, ridges: [Ridge]) {
 }
 
 // Keeps the pen off the ground that a ridge hides from a bell.
-fn leave_out_shadow(pen: Pen, bell: Spot, ridge: Ridge) {
-  (from, to) = (spot_of(ridge.from), spot_of(ridge.to))
-  past_from = polar((from - bell).angle(), horizon)
-  past_to = polar((to - bell).angle(), horizon)
-  past_middle = polar((past_from + past_to).angle(), horizon)
+fn leave_out_shadow(pen: Pen, bell: Point, ridge: Ridge) {
   pen.begin_path()
   pen.rect(0, 0, land.width, land.height + 2)
-  trace_path(pen, [from, bell + past_from, bell + past_middle, bell + past_to, to])
+  trace_path(pen, ridge.shadow(bell).map(corner => xy(F64(corner.x), F64(corner.y))))
   pen.clip(:evenodd)
 }
 

@@ -56,9 +56,10 @@ pub fn travel_minutes(from: Point, to: Point) -> Int {
 }
 
 // Which side of the line from `a` to `b` a point is on: 1, -1, or 0 if it's on the line.
-fn side(a: Point, b: Point, point: Point) -> Int {
-  area = (b.x - a.x) * (point.y - a.y) - (b.y - a.y) * (point.x - a.x)
-  area.clamp(-1, 1)
+fn side(a: Point, b: Point, point: Point) -> Int { twice_area(a, b, point).clamp(-1, 1) }
+
+fn twice_area(a: Point, b: Point, c: Point) -> Int {
+  (b.x - a.x) * (c.y - a.y) - (b.y - a.y) * (c.x - a.x)
 }
 
 // A point on a path and a point on a ridge, each given by how many of `parts` it is along its line.
@@ -105,4 +106,51 @@ pub fn is_clear(ridges: [Ridge], from: Point, to: Point) -> Bool {
 pub proof fn sound_is_the_same_both_ways(ridges: [Ridge], a: Point, b: Point, minutes: Int) {
   claim is_clear(ridges, a, b) == is_clear(ridges, b, a)
   claim is_passing(a, b, minutes) == is_passing(b, a, minutes)
+}
+
+// A corner of a shadow, which may be far off the map.
+pub data Corner { x: Int, y: Int }
+
+// Whether a place is inside a convex outline of four corners, or on its edge.
+spec fn encloses(outline: [Corner], place: Point) -> Bool {
+  [a, b, c, d] = outline else return false
+  (ab, bc, cd, da) = (turn(a, b, place), turn(b, c, place), turn(c, d, place), turn(d, a, place))
+  min(min(ab, bc), min(cd, da)) >= 0 or max(max(ab, bc), max(cd, da)) <= 0
+}
+
+spec fn turn(from: Corner, to: Corner, place: Point) -> Int {
+  (to.x - from.x) * (place.y - from.y) - (to.y - from.y) * (place.x - from.x)
+}
+
+spec fn Ridge.is_in_line_with(self, bell: Point) -> Bool {
+  (@from.x - bell.x) * (@to.y - bell.y) == (@from.y - bell.y) * (@to.x - bell.x)
+}
+
+// The outline of the ground that a ridge hides from a bell, by which the map cuts off its rings. A
+// ridge that's in line with the bell gets none, since its shadow has no width.
+pub fn Ridge.shadow(self, bell: Point) -> List<Corner> {
+  claim result.is_empty() == @is_in_line_with(bell)
+  claim result.is_empty()
+    or every place: Point { encloses(result, place) == @is_in_the_way(bell, place) }
+
+  nearness = twice_area(bell, @from, @to).abs()
+  if nearness == 0 { return [] }
+
+  // The far edge is the ridge again, at so many times its distance that it's off the map.
+  far = ((@to.x - @from.x).abs() * height + (@to.y - @from.y).abs() * width) / nearness + 2
+  outline: List<Corner> = [
+    cast(bell, @from, 1),
+    cast(bell, @from, far),
+    cast(bell, @to, far),
+    cast(bell, @to, 1),
+  ]
+  prove every place: Point { encloses(outline, place) == @is_in_the_way(bell, place) } by {
+    shadow_is_exact(self, bell, far, outline, place)
+  }
+
+  outline
+}
+
+fn cast(bell: Point, end: Point, times: Int) -> Corner {
+  Corner { x: bell.x + (end.x - bell.x) * times, y: bell.y + (end.y - bell.y) * times }
 }

@@ -70,8 +70,9 @@ proof fn lies_between(from: Int, to: Int, along: Int, parts: Int) {
 }
 
 proof fn crossing_meets(ridge: Ridge, a: Point, b: Point) {
-  require straddle(a, b, ridge.from, ridge.to)
-    and area(ridge.from, ridge.to, a) != area(ridge.from, ridge.to, b)
+  require are_opposite(area(a, b, ridge.from), area(a, b, ridge.to))
+  require are_opposite(area(ridge.from, ridge.to, a), area(ridge.from, ridge.to, b))
+  require area(ridge.from, ridge.to, a) != area(ridge.from, ridge.to, b)
   claim ridge.is_in_the_way(a, b)
 
   (c, d) = (ridge.from, ridge.to)
@@ -122,4 +123,49 @@ proof fn paces_along(a: Point, b: Point, p: Point) {
   claim paces(a, p) <= paces(a, b)
   claim (p.x - a.x) * max(paces(a, b), 1) == (b.x - a.x) * paces(a, p)
   claim (p.y - a.y) * max(paces(a, b), 1) == (b.y - a.y) * paces(a, p)
+}
+
+spec fn is_cast(corner: Corner, bell: Point, end: Point, times: Int) -> Bool {
+  corner.x == bell.x + (end.x - bell.x) * times and corner.y == bell.y + (end.y - bell.y) * times
+}
+
+// Three edges of a shadow ask what `straddle` does, and the whole map is inside the fourth.
+proof fn shadow_is_exact(ridge: Ridge, bell: Point, far: Int, outline: [Corner], place: Point) {
+  spec (from, to) = (ridge.from, ridge.to)
+  spec whole = area(bell, from, to)
+
+  require far >= 2
+    and far * whole.abs() > (to.x - from.x).abs() * height + (to.y - from.y).abs() * width
+  require outline.size == 4
+  require is_cast(outline[0], bell, from, 1) and is_cast(outline[1], bell, from, far)
+  require is_cast(outline[2], bell, to, far) and is_cast(outline[3], bell, to, 1)
+
+  claim encloses(outline, place) == ridge.is_in_the_way(bell, place)
+
+  (left, right) = (area(bell, from, place), area(bell, place, to))
+  prove turn(outline[0], outline[1], place) == (far - 1) * left
+  prove turn(outline[1], outline[2], place) == far * (far * whole - left - right)
+  prove turn(outline[2], outline[3], place) == (far - 1) * right
+  prove turn(outline[3], outline[0], place) == left + right - whole
+  prove area(from, to, place) == whole - left - right and area(from, to, bell) == whole
+  prove area(bell, place, from) == -left
+  map_is_within(from, to, bell, place)
+  keeps_sign(far - 1, left)
+  keeps_sign(far - 1, right)
+  keeps_sign(far, far * whole - left - right)
+  sides_decide(ridge, bell, place)
+  if encloses(outline, place) { crossing_meets(ridge, bell, place) }
+}
+
+proof fn map_is_within(from: Point, to: Point, a: Point, b: Point) {
+  claim (area(from, to, a) - area(from, to, b)).abs()
+    <= (to.x - from.x).abs() * height + (to.y - from.y).abs() * width
+
+  product_grows((to.x - from.x).abs(), (a.y - b.y).abs(), (to.x - from.x).abs(), height)
+  product_grows((to.y - from.y).abs(), (a.x - b.x).abs(), (to.y - from.y).abs(), width)
+}
+
+proof fn keeps_sign(times: Int, n: Int) {
+  require times > 0
+  claim (times * n < 0) == (n < 0) and (times * n > 0) == (n > 0)
 }
