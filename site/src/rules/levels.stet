@@ -53,7 +53,7 @@ pub fn Level.valley(self) -> Valley {
         village("Barley", at(740, 410), 9, 0),
         village("Coldharbor", at(880, 220), 13, 50),
       ],
-      ridges: range([at(470, 30), at(430, 150), at(470, 305)]),
+      ridges: range([at(470, 30), at(430, 150), at(470, 315)]),
     }
     :three_dales => Valley {
       tower: at(500, 315),
@@ -66,8 +66,8 @@ pub fn Level.valley(self) -> Valley {
         village("Foss", at(620, 480), 12, 40),
       ],
       ridges: range([at(500, 30), at(500, 215)])
-        + range([at(425, 325), at(250, 350), at(50, 440)])
-        + range([at(575, 325), at(750, 350), at(950, 440)]),
+        + range([at(425, 320), at(250, 350), at(50, 440)])
+        + range([at(570, 325), at(750, 350), at(950, 440)]),
     }
     :the_lee => Valley {
       tower: at(520, 470),
@@ -89,9 +89,9 @@ pub fn Level.valley(self) -> Valley {
         village("Dormer", at(790, 460), 3, 20),
         village("Evensong", at(200, 450), 17, 40),
       ],
-      ridges: range([at(300, 30), at(350, 205)])
-        + range([at(690, 30), at(650, 205)])
-        + range([at(505, 440), at(490, 555)])
+      ridges: range([at(300, 30), at(355, 195)])
+        + range([at(690, 30), at(645, 190)])
+        + range([at(505, 420), at(490, 555)])
         + range([at(20, 310), at(250, 310)])
         + range([at(740, 320), at(980, 300)]),
     }
@@ -103,7 +103,7 @@ pub fn Level.valley(self) -> Valley {
         village("Curfew", at(760, 190), 14, 0),
         village("Dusk End", at(890, 380), 16, 40),
       ],
-      ridges: range([at(480, 30), at(450, 150), at(500, 290)]),
+      ridges: range([at(480, 30), at(450, 150), at(500, 265)]),
     }
     :seven_bells => Valley {
       tower: at(510, 320),
@@ -116,10 +116,10 @@ pub fn Level.valley(self) -> Valley {
         village("Fleet", at(870, 390), 7, 20),
         village("Giles", at(490, 490), 13, 20),
       ],
-      ridges: range([at(270, 30), at(250, 150), at(315, 315)])
-        + range([at(740, 30), at(750, 150), at(695, 315)])
-        + range([at(630, 375), at(690, 545)])
-        + range([at(370, 375), at(260, 545)]),
+      ridges: range([at(270, 30), at(250, 150), at(325, 320)])
+        + range([at(740, 30), at(750, 150), at(685, 320)])
+        + range([at(630, 360), at(690, 545)])
+        + range([at(380, 360), at(260, 545)]),
     }
   }
 }

@@ -1,3 +1,4 @@
+import ./land
 import ./week { Week }
 
 // The time of each day's ring, and how far apart it leaves the noons. These came from a separate
@@ -48,4 +49,34 @@ test "the Night Bell's last ring is heard by only the near two, as its hint says
   rung_at = winning_rings(:night_bell).0[3]
   delays = valley.villages.filter_map(it => valley.delay(valley.tower, it.place))
   expect delays.map(delay => rung_at + delay <= 1440) == [true, true, false, false]
+}
+
+// The points that a village's buildings cover on the map, as paint/buildings.stet draws them.
+fn steeple(place: Point) -> List<Point> { points_round(place, (-20, 20), (-64, 18)) }
+
+fn cottages(place: Point) -> List<Point> { points_round(place, (-62, 64), (-20, 22)) }
+
+fn points_round(place: Point, across: (Int, Int), down: (Int, Int)) -> List<Point> {
+  var points = List<Point>()
+  for x in across.0..=across.1 {
+    for y in down.0..=down.1 { points.push(at(place.x + x, place.y + y)) }
+  }
+
+  points
+}
+
+// To the rules a village is one point, and a player can't tell that a ring missed it by a hair.
+test "a ring crosses the whole steeple where it's heard, and no building where it isn't" {
+  valley = Level.all[each(0..Level.all.size)].valley()
+  places = valley.villages.map(it => it.place)
+  for bell in places + [valley.tower] {
+    for place in places.filter(it => it != bell) {
+      if valley.carries(bell, place) {
+        expect steeple(place).all(point => land.is_clear(valley.ridges, bell, point))
+      } else {
+        buildings = steeple(place) + cottages(place)
+        expect not buildings.any(point => land.is_clear(valley.ridges, bell, point))
+      }
+    }
+  }
 }
