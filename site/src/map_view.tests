@@ -1,13 +1,7 @@
 import test_tabs { BrowserTab, TestColor, css, open_tab }
-import ./playing { open_game, read, start_week, wait_until }
+import ./playing { color_on, open_game, read, start_week, wait_until }
 
 with test_tabs
-
-// The color of one of the map's canvases, at a place that's given in the valley's own units.
-fn color_on(tab: BrowserTab, canvas: Str, x: F64, y: F64) -> TestColor {
-  scale = tab.bounding_box(css(canvas)).width / 1000.0
-  tab.color_at(css(canvas), x * scale, y * scale)
-}
 
 fn is_green(color: TestColor) -> Bool { color.g > color.r and color.g > color.b + 15 }
 

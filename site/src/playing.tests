@@ -1,5 +1,5 @@
 // Steps that the page tests share.
-import test_tabs { BrowserTab, css, open_tab, wait }
+import test_tabs { BrowserTab, TestColor, css, open_tab, wait }
 
 // A page with few frames is quick to play through.
 pub fn open_game() -> BrowserTab {
@@ -24,6 +24,29 @@ pub fn wait_until(tab: BrowserTab, minute: Int) {
   expect minute_shown(tab) == minute
 }
 
+// Starts the week with a short frame, so that no later one ends on the very edge of a minute.
+pub fn start_between_minutes(tab: BrowserTab) {
+  start_week(tab)
+  tab.set_frame_rate(100)
+  wait(15ms)
+}
+
+// After that, this runs on to any minute that's under a day away, by choosing each frame's length.
+pub fn run_to(tab: BrowserTab, minute: Int) {
+  var now = minute - (minute - minute_shown(tab)).floor_mod(1440)
+  for length in [15, 12, 10, 6, 5, 4, 3, 2, 1] {
+    next = minute - (minute - now) % length
+    if next == now { continue }
+    tab.set_frame_rate(60 / length)
+
+    // Rounding each wait by itself would add up to an extra frame.
+    wait(Duration.from_ms((next * 1000).ceil_div(60) - (now * 1000).ceil_div(60)))
+    now = next
+  }
+
+  expect minute_shown(tab) == minute % 1440
+}
+
 pub fn finish_day(tab: BrowserTab) {
   tab.click("Hurry")
   while tab.is_visible(css(".pacing [aria-pressed=true]")) { wait(250ms) }
@@ -41,6 +64,12 @@ pub fn play_days(tab: BrowserTab, rings: [Int]) {
 pub fn hex_at(tab: BrowserTab, canvas: Str, x: F64, y: F64) -> Text {
   color = tab.color_at(css(canvas), x, y)
   "#{color.r.hex(2)}{color.g.hex(2)}{color.b.hex(2)}"
+}
+
+// The color of one of the map's canvases, at a place that's given in the valley's own units.
+pub fn color_on(tab: BrowserTab, canvas: Str, x: F64, y: F64) -> TestColor {
+  scale = tab.bounding_box(css(canvas)).width / 1000.0
+  tab.color_at(css(canvas), x * scale, y * scale)
 }
 
 pub fn visit_valley(tab: BrowserTab, title: Str) {
