@@ -9,7 +9,21 @@ import ./notices { Invitation, Result }
 import ./outlook { Outlook }
 import ./picker { ValleyPicker }
 import ./rules/levels
+import ./rules/play { Play }
 import ./toolbar { Toolbar }
+
+// These cover every handler and task. Each way of changing the week has just one door.
+claim never uses Play.ring except [game.ring]
+claim never uses Play.tick except [game.pass_minute]
+claim never uses Play.new except [game.visit, game.first_play]
+
+// Only the player's own controls spend a ring or give up a week, and time passing does neither.
+claim never uses game.ring except [Rope, ValleyMap, keyboard.press]
+claim never uses game.visit except [Toolbar, Result]
+
+// Time passes only with the frames, or by a step that the player asks for.
+claim never uses game.pass_minute except [game.keep_time, game.step]
+claim never uses game.step except [Pacing, keyboard.press]
 
 view Page() {
   <div class="page dark" on.keydown={keyboard.press(event)}>

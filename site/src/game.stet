@@ -4,7 +4,7 @@ import ./paint/festival
 import ./records
 import ./rules/forecast
 import ./rules/levels { Level }
-import ./rules/week { Week }
+import ./rules/play { Play }
 
 // An hour passes in a second.
 const minutes_per_ms = 0.06
@@ -16,21 +16,25 @@ const longest_frame_ms = 250.0
 
 pub type Pace = waiting | running | hurrying | paused
 
-pub var level = records.first_unwon()
-pub var current = Week(@level.valley())
+var play = first_play()
 pub var pace = Pace.waiting
 
 // How long the valley has been celebrating, in the game's minutes.
 pub var festival_minutes = 0
 
-pub live is_over = @current.outcome != :undecided
+pub live level = @play.level
+pub live current = @play.week
+pub live is_over = @play.week.outcome != :undecided
 pub live is_under_way = @pace != :waiting and not @is_over
 pub live can_ring = @is_under_way and @current.can_ring()
 pub live ahead = forecast.of(@current)
 
+fn first_play() -> Play { Play(records.first_unwon()) }
+
 pub fn visit(chosen: Level) {
-  @level = chosen
-  @current = Week(chosen.valley())
+  claim @level == chosen and @current.now == 0 and @current.peals.is_empty() and @pace == :waiting
+
+  @play = Play(chosen)
   @pace = :waiting
   @festival_minutes = 0
 }
@@ -42,10 +46,14 @@ pub fn start_or_pause() {
 }
 
 pub fn pause() {
+  claim identical(@play, old @play)
+
   if @is_under_way { @pace = :paused }
 }
 
 pub fn toggle_hurry() {
+  claim identical(@play, old @play)
+
   if @is_under_way {
     @pace = if @pace == :hurrying { :running } else { :hurrying }
   }
@@ -59,20 +67,22 @@ pub fn step() {
 }
 
 pub fn ring() {
-  if not @is_under_way or not @current.ring() { return }
+  if not @is_under_way or not @play.ring() { return }
   chimes.strike(:tower)
   if @pace == :paused { @pace = :running }
 }
 
 fn pass_minute() {
   if @is_over { return }
-  rung_before = @current.peals.size
-  @current.tick()
-  for peal in @current.peals[rung_before..] { chimes.strike(peal.bell) }
-  if @current.outcome == :together { records.add_win(@level, @current.nightly_spreads.size) }
+
+  // Reading `current` here would copy the week once a minute, and not just once a frame.
+  rung_before = @play.week.peals.size
+  @play.tick()
+  if @play.week.outcome == :together { records.add_win(@play) }
+  for peal in @play.week.peals[rung_before..] { chimes.strike(peal.bell) }
 
   // Hurrying ends at midnight, so that it never costs the next day's ring.
-  if @pace == :hurrying and @current.time() == 0 { @pace = :running }
+  if @pace == :hurrying and @play.week.time() == 0 { @pace = :running }
 }
 
 task keep_time {

@@ -2,6 +2,7 @@
 import json { Json }
 import storage
 import ./rules/levels { Level }
+import ./rules/play { Play }
 
 data Records { fewest_days: Map<Text, Int> = Map() }
 Records is Json
@@ -13,7 +14,10 @@ pub fn stars_in(level: Level) -> Int {
   level.stars(days)
 }
 
-pub fn add_win(level: Level, days: Int) {
+pub fn add_win(won: Play) {
+  proved require won.week.outcome == :together
+
+  (level, days) = (won.level, won.days_to_win())
   @saved.change(
     it => it.fewest_days[level.name] = min(days, it.fewest_days.get(level.name) else days)
   )
