@@ -1,5 +1,6 @@
 // When Is Noon: ring one bell a day, to bring a valley's clocks together.
 import ./chart_view { Chart }
+import ./chimes { Speaker, WebAudio }
 import ./controls { Pacing, Readings, Rope }
 import ./dial_view { Dial }
 import ./game
@@ -11,6 +12,8 @@ import ./picker { ValleyPicker }
 import ./rules/levels
 import ./rules/play { Play }
 import ./toolbar { Toolbar }
+
+with Speaker = WebAudio {}
 
 // These cover every handler and task. Each way of changing the week has just one door.
 claim never uses Play.ring except [game.ring]

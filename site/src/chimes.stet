@@ -42,16 +42,32 @@ pub fn strike(bell: Bell, seconds_from_now: F64 = 0.0) {
     :village(index) => (village_pitches[index], 0.035, 2.8)
   }
 
-  start = context.current_time + seconds_from_now
-  for (ratio, strength, lasting) in partials {
-    tone = OscillatorNode(context, frequency: pitch * ratio)
-    volume = GainNode(context, gain: 0)
-    volume.gain.set_value_at_time(0, start)
-    volume.gain.linear_ramp_to_value_at_time(loudness * strength, start + 0.004)
-    volume.gain.exponential_ramp_to_value_at_time(0.0001, start + seconds * lasting)
-    tone.connect(volume)
-    volume.connect(context.destination)
-    tone.start(start)
-    tone.stop(start + seconds * lasting)
+  Speaker.play(context, Stroke { pitch, loudness, seconds, seconds_from_now })
+}
+
+pub data Stroke { pitch: F64, loudness: F64, seconds: F64, seconds_from_now: F64 }
+
+// This is a port so that a test can listen.
+pub port Speaker {
+  play(context: AudioContext, stroke: Stroke)
+}
+
+pub data WebAudio {}
+
+pub WebAudio is Speaker {
+  fn play(self, context: AudioContext, stroke: Stroke) {
+    Stroke { pitch, loudness, seconds, seconds_from_now } = stroke
+    start = context.current_time + seconds_from_now
+    for (ratio, strength, lasting) in partials {
+      tone = OscillatorNode(context, frequency: pitch * ratio)
+      volume = GainNode(context, gain: 0)
+      volume.gain.set_value_at_time(0, start)
+      volume.gain.linear_ramp_to_value_at_time(loudness * strength, start + 0.004)
+      volume.gain.exponential_ramp_to_value_at_time(0.0001, start + seconds * lasting)
+      tone.connect(volume)
+      volume.connect(context.destination)
+      tone.start(start)
+      tone.stop(start + seconds * lasting)
+    }
   }
 }

@@ -1,5 +1,8 @@
-import test_tabs
-import ./playing { open_game, read, start_week, wait_until }
+import test_tabs { css }
+import ./playing {
+  finish_day, open_game, play_days, read, run_to, start_between_minutes, start_week, visit_valley,
+  wait_until,
+}
 
 with test_tabs
 
@@ -14,4 +17,85 @@ test "the bells can be muted while they ring, and stay muted after a reload" {
   expect read(tab, "#rope") == "Rung today at 01:00"
   tab.reload()
   expect tab.is_visible("Unmute")
+}
+
+type Ear { strokes: List<Stroke> = [] }
+
+Ear is Speaker {
+  fn play(edit self, _context: AudioContext, stroke: Stroke) { @strokes.push(stroke) }
+}
+
+// What's been heard so far, in whole hertz.
+fn Ear.pitches(self) -> List<Int> {
+  @strokes.map(it => it.pitch.round().to_int_clamped(0, 20000))
+}
+
+const tower = 196
+const alder = 392
+const brook = 494
+const cray = 587
+
+test "the tower sounds for the day's ring, and not for one that's refused" with Speaker = Ear {} {
+  tab = open_game()
+  tab.press_in(css("#rope"), "enter")
+  start_week(tab)
+  wait_until(tab, 60)
+  expect Speaker.pitches() == []
+  tab.click("Ring the bell")
+  expect Speaker.pitches() == [tower] and Speaker.strokes[0].seconds_from_now == 0.0
+  wait_until(tab, 120)
+  tab.press("space")
+  expect Speaker.pitches() == [tower]
+}
+
+// By hand: Alder strikes at 11:40, which moves Brook's noon to 12:46.
+test "a village sounds once, in the minute of its own noon" with Speaker = Ear {} {
+  tab = open_game()
+  start_between_minutes(tab)
+  run_to(tab, 699)
+  expect Speaker.pitches() == []
+  run_to(tab, 700)
+  expect Speaker.pitches() == [alder]
+  run_to(tab, 765)
+  expect Speaker.pitches() == [alder]
+  run_to(tab, 766)
+  expect Speaker.pitches() == [alder, brook]
+  run_to(tab, 1440)
+  expect Speaker.pitches() == [alder, brook, cray]
+}
+
+test "each of seven villages has a note of its own, and the tower is the loudest"
+    with Speaker = Ear {} {
+  tab = open_game()
+  visit_valley(tab, "Seven Bells")
+  start_week(tab)
+  play_days(tab, [60])
+  expect Speaker.pitches().sorted() == [196, 392, 494, 587, 659, 784, 880, 988]
+  strokes = Speaker.strokes
+  expect strokes[1..].all(it => 0.0 < it.loudness < strokes[0].loudness and it.seconds > 1.0)
+}
+
+test "nothing sounds while the bells are muted" with Speaker = Ear {} {
+  tab = open_game()
+  start_week(tab)
+  tab.click("Mute")
+  wait_until(tab, 480)
+  tab.click("Ring the bell")
+  wait_until(tab, 720)
+  expect Speaker.pitches() == []
+  tab.click("Unmute")
+  finish_day(tab)
+  expect Speaker.pitches() == [cray]
+}
+
+test "a win is rung in three times, by every village at once" with Speaker = Ear {} {
+  set_time_limit(120s)
+  tab = open_game()
+  start_week(tab)
+  play_days(tab, [585, 405, 225])
+
+  // Three days of four bells come first.
+  expect Speaker.pitches()[12..] == [alder, brook, cray, alder, brook, cray, alder, brook, cray]
+  expect Speaker.strokes[12..].map(it => it.seconds_from_now.to_fixed(1)).join(" ")
+    == "0.0 0.0 0.0 1.2 1.2 1.2 2.3 2.3 2.3"
 }
