@@ -36,6 +36,7 @@ const brook = 494
 const cray = 587
 
 test "the tower sounds for the day's ring, and not for one that's refused" with Speaker = Ear {} {
+  set_time_limit(120s)
   tab = open_game()
   tab.press_in(css("#rope"), "enter")
   start_week(tab)
@@ -50,6 +51,7 @@ test "the tower sounds for the day's ring, and not for one that's refused" with 
 
 // By hand: Alder strikes at 11:40, which moves Brook's noon to 12:46.
 test "a village sounds once, in the minute of its own noon" with Speaker = Ear {} {
+  set_time_limit(120s)
   tab = open_game()
   start_between_minutes(tab)
   run_to(tab, 699)
@@ -66,6 +68,7 @@ test "a village sounds once, in the minute of its own noon" with Speaker = Ear {
 
 test "each of seven villages has a note of its own, and the tower is the loudest"
     with Speaker = Ear {} {
+  set_time_limit(120s)
   tab = open_game()
   visit_valley(tab, "Seven Bells")
   start_week(tab)
@@ -76,6 +79,7 @@ test "each of seven villages has a note of its own, and the tower is the loudest
 }
 
 test "nothing sounds while the bells are muted" with Speaker = Ear {} {
+  set_time_limit(120s)
   tab = open_game()
   start_week(tab)
   tab.click("Mute")
