@@ -8,12 +8,13 @@ import ./keyboard
 import ./map_view { ValleyMap }
 import ./notices { Invitation, Result }
 import ./outlook { Outlook }
+import ./paint/shapes { CanvasText, Lettering }
 import ./picker { ValleyPicker }
 import ./rules/levels
 import ./rules/play { Play }
 import ./toolbar { Toolbar }
 
-with Speaker = WebAudio {}
+with Lettering = CanvasText {}, Speaker = WebAudio {}
 
 // These cover every handler and task. Each way of changing the week has just one door.
 claim never uses Play.ring except [game.ring]

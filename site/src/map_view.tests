@@ -57,6 +57,18 @@ test "a ring is drawn as far as its sound has gone, and not behind a ridge" {
   expect color_on(tab, "#life", 533.0, 250.0).a == 0
 }
 
+// lettering.tests reads the words, but stops them short of the canvas.
+test "a tag is lettered in dark ink on its bell's color" {
+  tab = open_game()
+  start_week(tab)
+  wait_until(tab, 480)
+  tab.click("Ring the bell")
+  wait_until(tab, 600)
+  across = List.filled_by(16, step => color_on(tab, "#life", 290.0 + F64(step), 284.0))
+  expect is_gold(color_on(tab, "#life", 278.0, 292.0))
+  expect across.any(color => color.a == 255 and color.r < 90)
+}
+
 test "a click on the tower rings it" {
   tab = open_game()
   start_week(tab)

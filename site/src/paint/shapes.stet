@@ -1,7 +1,7 @@
 // The few shapes that every picture is made of.
 import browser
 import math { tau }
-import ./spot { Spot }
+import ./spot { Spot, xy }
 
 pub type Pen = CanvasRenderingContext2D
 
@@ -104,5 +104,16 @@ pub fn caption(pen: Pen, text: Str, middle: Spot, color: Str, size: F64, is_bold
   pen.font = "{if is_bold { 700 } else { 400 }} {size}px Helvetica, Arial, sans-serif"
   pen.text_align = :center
   pen.fill_style = color
-  pen.fill_text(text, middle.x, middle.y + size * 0.35)
+  Lettering.write(pen, text, middle + xy(0.0, size * 0.35))
+}
+
+// This is a port so that a test can read what's painted. `foot` is the middle of the baseline.
+pub port Lettering {
+  write(pen: Pen, text: Str, foot: Spot)
+}
+
+pub data CanvasText {}
+
+pub CanvasText is Lettering {
+  fn write(self, pen: Pen, text: Str, foot: Spot) { pen.fill_text(text, foot.x, foot.y) }
 }
