@@ -215,8 +215,6 @@ fn arrivals(valley: Valley, peals: [Peal], now: Minute) -> List<Arrival> {
 
   var found = List<Arrival>()
   for at, peal in peals {
-    invariant found == due(valley, peals[..at], now)
-
     if now - peal.rung_at > land.longest_flight { continue }
     for i, village in valley.villages {
       invariant found == due(valley, peals[..at], now) + due_from(valley, peal, now, i)

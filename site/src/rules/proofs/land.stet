@@ -41,8 +41,6 @@ proof fn meeting_straddles(ridge: Ridge, a: Point, b: Point, at: Meeting) {
   (c, d) = (ridge.from, ridge.to)
   meeting_is_in_line(a, b, c, d, at.along_path, at.along_ridge, at.parts)
   meeting_is_in_line(c, d, a, b, at.along_ridge, at.along_path, at.parts)
-  meeting_overlaps(a.x, b.x, c.x, d.x, at.along_path, at.along_ridge, at.parts)
-  meeting_overlaps(a.y, b.y, c.y, d.y, at.along_path, at.along_ridge, at.parts)
 }
 
 proof fn meeting_is_in_line(a: Point, b: Point, c: Point, d: Point, s: Int, t: Int, n: Int) {
@@ -52,23 +50,9 @@ proof fn meeting_is_in_line(a: Point, b: Point, c: Point, d: Point, s: Int, t: I
   claim are_opposite(area(a, b, c), area(a, b, d))
 
   prove area(a, b, c) * n + (area(a, b, d) - area(a, b, c)) * t == 0
-
-  lies_between(area(a, b, c), area(a, b, d), t, n)
 }
 
-proof fn meeting_overlaps(a: Int, b: Int, c: Int, d: Int, s: Int, t: Int, n: Int) {
-  require n > 0 and 0 <= s <= n and 0 <= t <= n and a * n + (b - a) * s == c * n + (d - c) * t
-  claim min(a, b) <= max(c, d) and min(c, d) <= max(a, b)
-
-  lies_between(a, b, s, n)
-  lies_between(c, d, t, n)
-}
-
-proof fn lies_between(from: Int, to: Int, along: Int, parts: Int) {
-  require 0 <= along <= parts
-  claim min(from, to) * parts <= from * parts + (to - from) * along <= max(from, to) * parts
-}
-
+// Lines that cross divide each other in the ratio of the areas on either side.
 proof fn crossing_meets(ridge: Ridge, a: Point, b: Point) {
   require are_opposite(area(a, b, ridge.from), area(a, b, ridge.to))
   require are_opposite(area(ridge.from, ridge.to, a), area(ridge.from, ridge.to, b))
@@ -91,6 +75,7 @@ spec fn is_on(a: Point, b: Point, p: Point) -> Bool {
 
 spec fn paces(a: Point, b: Point) -> Int { (b.x - a.x).abs() + (b.y - a.y).abs() }
 
+// Lines that run along each other meet at an end of one of them.
 proof fn in_line_meets(ridge: Ridge, a: Point, b: Point) {
   require straddle(a, b, ridge.from, ridge.to)
     and area(ridge.from, ridge.to, a) == area(ridge.from, ridge.to, b)
@@ -106,7 +91,6 @@ proof fn in_line_meets(ridge: Ridge, a: Point, b: Point) {
     paces_along(a, b, d)
     prove ridge.meets_at(a, b, Meeting { along_path: paces(a, d), along_ridge: path, parts: path })
   } else {
-    paces_along(c, d, a)
     prove ridge.meets_at(a, b, Meeting { along_path: 0, along_ridge: paces(c, a), parts: length })
   }
 }
@@ -147,8 +131,10 @@ proof fn shadow_is_exact(ridge: Ridge, bell: Point, far: Int, outline: [Corner],
   prove turn(outline[1], outline[2], place) == far * (far * whole - left - right)
   prove turn(outline[2], outline[3], place) == (far - 1) * right
   prove turn(outline[3], outline[0], place) == left + right - whole
-  prove area(from, to, place) == whole - left - right and area(from, to, bell) == whole
-  prove area(bell, place, from) == -left
+
+  // `straddle` is made of those same three areas.
+  prove area(from, to, place) == whole - left - right and area(bell, place, from) == -left
+
   map_is_within(from, to, bell, place)
   keeps_sign(far - 1, left)
   keeps_sign(far - 1, right)
@@ -160,9 +146,6 @@ proof fn shadow_is_exact(ridge: Ridge, bell: Point, far: Int, outline: [Corner],
 proof fn map_is_within(from: Point, to: Point, a: Point, b: Point) {
   claim (area(from, to, a) - area(from, to, b)).abs()
     <= (to.x - from.x).abs() * height + (to.y - from.y).abs() * width
-
-  product_grows((to.x - from.x).abs(), (a.y - b.y).abs(), (to.x - from.x).abs(), height)
-  product_grows((to.y - from.y).abs(), (a.x - b.x).abs(), (to.y - from.y).abs(), width)
 }
 
 proof fn keeps_sign(times: Int, n: Int) {
