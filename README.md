@@ -7,9 +7,9 @@ There are seven valleys, and the browser keeps your best result in each.
 
 It's written in Stet, whose pages are experimental, and has only been tried in Chromium.
 
-    stet run --watch    # serves it at http://127.0.0.1:8080
+    stet run --watch       # serves it at http://127.0.0.1:8080
     stet prove
-    stet test           # needs Node 22.15 or later, and Chromium
+    stet test --scripts    # needs Node 22.15 or later, Python 3.10 or later, and Chromium
 
 ## How to play
 
@@ -29,31 +29,54 @@ a reload.
 
 ## The rules, and how they're kept
 
-The rules are in site/src/rules, and the pictures in site/src/paint. The page can change a week only
-by `Week.ring` and `Week.tick`.
+The rules are in site/src/rules, and the pictures in site/src/paint.
 
 These are **proved**, for any valley and any play:
 
-- A clock is moved only in the minute that some bell's sound gets to its village, after the delay
-  for that distance, and by a path that was found clear. Ringing moves no clock by itself.
-- The hands move toward the nearer noon, and never past it. One nudge is just the size given above.
-- Ridges block the same pairs of places in both directions, and sound takes as long either way.
+- A ridge blocks just the paths that cross it or touch it, anywhere on the map. So it blocks the
+  same pairs in both directions, and sound takes as long either way.
+- Every peal is heeded once by each other village that no ridge hides, in the first minute that its
+  sound has spread that far. No clock moves at any other time, or by the act of ringing.
+- Each nudge is toward the nearer noon, never past it, and of just the size given above for the bell
+  that was heard, rounded down to a minute. A village's nudges lead from its first noon to its
+  present one.
+- A village's bell rings just when its own clock comes round to noon.
 - The tower is never rung twice in a day, however many days it was silent. Until the week is over, a
   ring is accepted whenever that day has had none.
-- A week is won only with every two noons within 30 minutes. It's lost only at the end of Sunday,
-  with the noons spread wider than that.
+- The noons are measured at each midnight, and every night's spread is kept. A week is won on the
+  first night that they're all within the limit, and otherwise lost at the end of Sunday.
+- A win is recorded only from a week that's been won. Its days are the days that were played, and
+  the stars for that many days are as given above.
+- The points of a village's solid line on the chart run from its first noon to its present one, with
+  a step for each of its nudges and no others.
+- The outline that cuts off a ring on the map holds just the places that the ridge hides from that
+  bell. A ridge that's exactly in line with the bell gets no outline, since it hides only that line.
+
+The **compiler checks** these of every handler and task, by the claims in site/src/app.stet:
+
+- The week that's being played is a `Play`, which can only be rung, moved on a minute or begun
+  again. Each of those has one function in game.stet, apart from the week that the page opens with.
+- Only the rope, the map and the keys can spend a ring. Only the toolbar and a week's result can
+  start another week. Time passes only with the frames, or by a step from the buttons or the keys.
+
+No claim would stop new code in game.stet from keeping an old `Play` and putting it back, which would
+undo a ring. No other file can do that.
 
 These are **only tested**:
 
-- Measuring a distance, and finding whether a ridge is in a path.
-- That every peal is heard once by each village that it can reach, that villages ring at their own
-  noons, and that a win comes at the first midnight that earns it.
+- That the limit is 30 minutes, and how fast sound is. The claims read both from the code.
 - That each valley can be won in par, and that none comes together if you stay silent. Par is the
   best that a search found, so it may be beaten.
-- The forecast, the stars, the buttons and the keys, and the figures and pictures that the page
-  shows. The pictures are read back at chosen pixels.
+- Painting the rings. In all seven valleys, each bell's ring is read back as it gets to each village,
+  and has to be seen just where it's then heard. To the rules a village is one point, so each valley
+  is also tested to keep an unheard ring off all its buildings, and a heard one whole on its steeple.
+- Which bell sounds when, on which note, and muting. test/hear_the_tower.py checks the built page's
+  real samples, for the tower alone. No person has listened to them.
+- The words on the map's tags, and the hours on the chart and the dial, in the first valley.
+- The forecast and its dotted lines, saving a win, what each button and key does, and the other
+  figures and pictures that the page shows. The pictures are read back at chosen pixels.
 
-No test hears the bells, or reads the words that are painted on a canvas.
+No rule is left to a check at run time.
 
 ## Stet's parts
 
