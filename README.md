@@ -50,7 +50,7 @@ These are **proved**, for any valley and any play:
 - The points of a village's solid line on the chart run from its first noon to its present one, with
   a step for each of its nudges and no others.
 - The outline that cuts off a ring on the map holds just the places that the ridge hides from that
-  bell. A ridge that's exactly in line with the bell gets no outline, since it hides only that line.
+  bell. A ridge that's exactly in line with the bell gets no outline, so the tests below cover those.
 
 The **compiler checks** these of every handler and task, by the claims in site/src/app.stet:
 
@@ -60,7 +60,7 @@ The **compiler checks** these of every handler and task, by the claims in site/s
   start another week. Time passes only with the frames, or by a step from the buttons or the keys.
 
 No claim would stop new code in game.stet from keeping an old `Play` and putting it back, which would
-undo a ring. No other file can do that.
+undo a ring. No other file can assign to the one that counts.
 
 These are **only tested**:
 
