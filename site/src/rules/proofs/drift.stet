@@ -6,21 +6,11 @@ proof fn shifts_add_up(first: TimeOfDay, noon: Int, village: Int, nudges: [Nudge
 
   last = nudges.last() else return
   earlier = nudges[..nudges.size - 1]
-
-  // The last nudge adds its shift to the total. Without these steps the search takes far longer.
-  prove nudges == earlier + [last]
   if last.village == village {
     shifts_add_up(first, last.before, village, earlier)
-    prove total_shift(village, nudges) == total_shift(village, earlier) + last.shift()
-    labels_add(first + total_shift(village, earlier), last.shift())
   } else {
     shifts_add_up(first, noon, village, earlier)
-    prove total_shift(village, nudges) == total_shift(village, earlier)
   }
-}
-
-proof fn labels_add(height: Int, shift: Int) {
-  claim label(height + shift) == label(label(height) + shift)
 }
 
 spec fn total_shift(village: Int, nudges: [Nudge]) -> Int {
