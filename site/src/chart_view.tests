@@ -1,4 +1,4 @@
-import test_tabs { BrowserTab, css }
+import test_tabs { BrowserTab, css, wait }
 import ./playing { finish_day, hex_at, open_game, play_days, read, start_week, wait_until }
 
 with test_tabs
@@ -43,4 +43,14 @@ test "each day's ring and spread are logged under the chart" {
   expect read(tab, ".days li")
     == "Mon 08:00 3h 53m apart | Tue silent 3h 36m apart | Wed | Thu | Fri | Sat | Sun"
   expect read(tab, ".today") == "Wed"
+}
+
+test "the chart still fits the screen after a phone is turned on its side" {
+  tab = open_game()
+  for (width, height) in [(360, 740), (740, 360)] {
+    tab.resize(width, height)
+    wait(1s)
+  }
+
+  expect tab.bounding_box(css(".drift")).height <= 360.0
 }
