@@ -27,3 +27,22 @@ test "no mix of clicks, keys and reloads breaks the page" {
   set_time_limit(120s)
   open_game().run_random_steps(40)
 }
+
+test "a window that's been resized is laid out just as one that opened at that size" {
+  set_time_limit(120s)
+  sizes = [(360, 740), (740, 360), (1024, 1300), (1366, 650)]
+  (width, height) = sizes[each(0..sizes.size)]
+  parts = css("canvas, .panel")
+  tab = open_game()
+  tab.resize(width, height)
+  tab.reload()
+  wait(1s)
+  at_first = tab.bounding_boxes(parts).map(it => (it.width, it.height))
+  for (other_width, other_height) in sizes {
+    tab.resize(other_width, other_height)
+    wait(1s)
+    tab.resize(width, height)
+    wait(1s)
+    expect tab.bounding_boxes(parts).map(it => (it.width, it.height)) == at_first
+  }
+}
