@@ -23,7 +23,7 @@ p, .days {
 
 /* The canvas takes its size from the panel, and never the other way round. */
 canvas {
-  flex: 1;
+  flex: 1 1 160px;
   contain: size;
   width: 100%;
   min-height: 160px;
