@@ -54,3 +54,11 @@ test "the chart still fits the screen after a phone is turned on its side" {
 
   expect tab.bounding_box(css(".drift")).height <= 360.0
 }
+
+test "a day's spread stays under its own day in a narrow window" {
+  tab = open_game()
+  tab.resize(900, 700)
+  start_week(tab)
+  finish_day(tab)
+  expect not tab.overflows_horizontally(css(".days li"))
+}

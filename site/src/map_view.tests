@@ -1,5 +1,5 @@
 import test_tabs { BrowserTab, TestColor, css, open_tab }
-import ./playing { color_on, open_game, read, start_week, wait_until }
+import ./playing { color_on, open_game, read, start_week, visit_valley, wait_until }
 
 with test_tabs
 
@@ -90,4 +90,12 @@ test "a dotted line joins villages that hear each other, and not those with a ri
   brook = (320.0, 150.0)
   cray = (770.0, 230.0)
   expect is_joined(tab, alder, brook) and not is_joined(tab, brook, cray)
+}
+
+test "Dunstan's name doesn't cover Clement's noon on a phone" {
+  tab = open_game()
+  tab.resize(360, 640)
+  visit_valley(tab, "Seven Bells")
+  clement = tab.bounding_box(css(".village", showing: "Clement"))
+  expect not clement.overlaps(tab.bounding_box(css(".village", showing: "Dunstan")))
 }
