@@ -1,5 +1,7 @@
 import test_tabs { BrowserTab, css, wait }
-import ./playing { finish_day, hex_at, open_game, play_days, read, start_week, wait_until }
+import ./playing {
+  finish_day, hex_at, open_game, play_days, read, start_week, wait_until, window_widths,
+}
 
 with test_tabs
 
@@ -61,4 +63,19 @@ test "a day's spread stays under its own day in a narrow window" {
   start_week(tab)
   finish_day(tab)
   expect not tab.overflows_horizontally(css(".days li"))
+}
+
+test "every day's log stays in its own column, at every width" {
+  set_time_limit(120s)
+  tab = open_game()
+  start_week(tab)
+  play_days(tab, [60, 60, 60])
+  tab.click("Pause")
+
+  // No spread takes more letters than Tuesday's.
+  expect read(tab, ".days .spread") == "7h 24m apart | 10h 33m apart | 9h 14m apart"
+  for width in window_widths {
+    tab.resize(width, 800)
+    expect (width, tab.overflows_horizontally(css(".days li"))) == (width, false)
+  }
 }

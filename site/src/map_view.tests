@@ -1,5 +1,6 @@
 import test_tabs { BrowserTab, TestColor, css, open_tab }
-import ./playing { color_on, open_game, read, start_week, visit_valley, wait_until }
+import ./playing { color_on, open_game, read, start_week, visit_valley, wait_until, window_widths }
+import ./rules/levels { Level }
 
 with test_tabs
 
@@ -98,4 +99,20 @@ test "Dunstan's name doesn't cover Clement's noon on a phone" {
   visit_valley(tab, "Seven Bells")
   clement = tab.bounding_box(css(".village", showing: "Clement"))
   expect not clement.overlaps(tab.bounding_box(css(".village", showing: "Dunstan")))
+}
+
+test "every label is whole and clear of the others, in every valley and at every width" {
+  set_time_limit(120s)
+  tab = open_game()
+  visit_valley(tab, Level.all[each(0..Level.all.size)].title)
+  for width in window_widths {
+    tab.resize(width, 800)
+    (map, labels) = (tab.bounding_box(css(".map")), tab.bounding_boxes(css(".village, .delay")))
+    for i, label in labels {
+      is_whole = map.x <= label.x <= map.x + map.width - label.width
+        and map.y <= label.y <= map.y + map.height - label.height
+      is_clear = not labels[..i].any(other => other.overlaps(label))
+      expect (width, i, is_whole, is_clear) == (width, i, true, true)
+    }
+  }
 }

@@ -76,3 +76,6 @@ pub fn visit_valley(tab: BrowserTab, title: Str) {
   tab.click(css("#valleys"))
   tab.click(css("[role=option]", showing: title))
 }
+
+// Every width in steps of 20 pixels, from a small phone's to a laptop's.
+pub const window_widths = List.filled_by(54, step => 320 + step * 20)
