@@ -30,13 +30,13 @@ canvas {
 }
 
 .days {
+  container-type: inline-size;
   display: grid;
   grid-template-columns: repeat(7, minmax(0, 1fr));
   min-height: 2lh;
   margin: 0 6px 0 44px;
   padding: 0;
   line-height: 1.35;
-  white-space: nowrap;
 }
 
 li {
@@ -50,8 +50,12 @@ li {
 
 .today { color: var(--cream) }
 .today b { text-decoration: underline 2px var(--gold); text-underline-offset: 4px }
-.rung { color: var(--gold) }
-.spread { width: 100% }
+.rung { color: var(--gold); white-space: nowrap }
+.spread { width: 100%; padding-inline: 1px }
+
+@container (width < 630px) {
+  .spread span { display: none }
+}
 
 @media (width < 640px) {
   .days { min-height: 3lh; font-size: 0.68rem }

@@ -36,7 +36,7 @@ view Day(day: Int) {
       <span>"silent"</span>
     }
     if @spread is some(spread) {
-      <span class="spread">{duration(spread)}<span class="wide-only">" apart"</span></span>
+      <span class="spread">{duration(spread)}<span>" apart"</span></span>
     }
   </li>
 }

@@ -36,6 +36,13 @@ canvas {
   font-size: max(8px, 1.25cqw);
 }
 
+/* On a small map the labels close up, so that they stay clear of each other and of the edge. */
+@container (width < 600px) {
+  .village { padding-inline: 0.25em; font-size: min(9.5px, 2.55cqw) }
+  .village span { display: none }
+  .delay { padding: 0 0.35em; font-size: min(8px, 2.4cqw); line-height: 1.25 }
+}
+
 .tower button {
   display: block;
   width: 8cqw;

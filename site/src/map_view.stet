@@ -34,7 +34,7 @@ pub view ValleyMap() {
     for i, village in game.current.valley.villages key i {
       <Label class="village" spot={spot_of(village.place) + xy(0.0, 42.0)}>
         <b style.color={village_color(i)}>{village.name}</b>
-        <span class="wide-only">" noon"</span>
+        <span>" noon"</span>
         " {clock_time(game.current.noons[i])}"
       </Label>
     }
