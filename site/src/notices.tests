@@ -71,3 +71,17 @@ test "leaving a valley while a ring is in the air leaves the ring behind" {
   wait(2s)
   expect read(tab, "#time") == "00:00" and tab.is_focused("Start the week")
 }
+
+test "one tap too many on the step button doesn't dismiss a win" {
+  set_time_limit(120s)
+  tab = open_game()
+  tab.resize(390, 800)
+  start_week(tab)
+  play_days(tab, [585, 405])
+  (step, belfry) = (tab.bounding_box("10 min"), tab.bounding_box(css(".belfry")))
+  play_days(tab, [225])
+  tab.point_at(css(".belfry"), step.x - belfry.x + 20.0, step.y - belfry.y + step.height - 4.0)
+  tab.pointer_down()
+  tab.pointer_up()
+  expect read(tab, "#day, #time, .result .stars") == "Wednesday | 24:00 | ★★★"
+}
