@@ -1,5 +1,7 @@
-import test_tabs { BrowserTab, css, wait }
-import ./playing { finish_day, open_game, play_days, read, start_week, visit_valley, wait_until }
+import test_tabs { BoundingBox, BrowserTab, css, open_blank_tab, wait }
+import ./playing {
+  finish_day, open_game, play_days, read, start_week, visit_valley, wait_until, window_widths,
+}
 
 with test_tabs
 
@@ -84,4 +86,31 @@ test "one tap too many on the step button doesn't dismiss a win" {
   tab.pointer_down()
   tab.pointer_up()
   expect read(tab, "#day, #time, .result .stars") == "Wednesday | 24:00 | ★★★"
+}
+
+// Where the game's buttons are on the page, at each width.
+fn buttons_by_width(tab: BrowserTab) -> List<List<BoundingBox>> {
+  window_widths.map(width => {
+    tab.resize(width, 650)
+    top = tab.bounding_box(css(".page")).y
+    tab.bounding_boxes(css("main button:enabled")).map(it => BoundingBox { ..it, y: it.y - top })
+  })
+}
+
+test "however a week ends, no new button appears where the player may still be pressing" {
+  set_time_limit(4m)
+  (is_won, has_touch_screen) = each((true, true), (false, true), (false, false))
+  tab = open_blank_tab()
+  if has_touch_screen { tab.add_touch_screen() }
+  tab.visit("/")
+  tab.set_frame_rate(4)
+  start_week(tab)
+  before = buttons_by_width(tab)
+  if is_won { play_days(tab, [585, 405, 225]) }
+  while not tab.is_visible(css(".result")) { finish_day(tab) }
+
+  for i, buttons in buttons_by_width(tab) {
+    is_clear = buttons.all(button => not before[i].any(it => it.overlaps(button)))
+    expect (window_widths[i], is_clear) == (window_widths[i], true)
+  }
 }
