@@ -13,8 +13,10 @@
 
 .invitation p { flex: 1 1 13rem }
 
+/* The words take all the room that the week's buttons had, so that a late tap lands on nothing. */
 .result {
   display: grid;
+  grid-template-rows: minmax(11rem, auto) auto;
   flex: 1;
   place-items: center;
   gap: 12px;
