@@ -1,6 +1,6 @@
 import math { tau }
 import test_tabs { BrowserTab, css }
-import ./playing { hex_at, open_game, start_week, wait_until }
+import ./playing { hex_at, open_game, play_days, start_week, wait_until }
 
 with test_tabs
 
@@ -36,4 +36,14 @@ test "once the bell is rung, its mark stays put until the sound gets there" {
   expect color_at(tab, 9, 25, alder) == "#ffd76a" and color_at(tab, 10, 25, alder) != "#ffd76a"
   wait_until(tab, 585)
   expect color_at(tab, 9, 25, alder) != "#ffd76a"
+}
+
+test "today's ring has a mark of its own while last night's is still on its way" {
+  set_time_limit(120s)
+  tab = open_game()
+  start_week(tab)
+  play_days(tab, [1410])
+  wait_until(tab, 30)
+  expect color_at(tab, 0, 55, alder) == "#ffd76a"
+  expect color_at(tab, 1, 55, alder) == "#ffd76a"
 }
