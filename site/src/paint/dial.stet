@@ -33,7 +33,7 @@ pub fn paint(pen: Pen, shown: Week, ahead: Forecast) {
     noon = at(shown.noons[i], radius)
     disc(pen, noon, bead, village_color(i))
     caption(pen, shown.valley.villages[i].name[..1], noon, ink, bead * 1.3, is_bold: true)
-    if forecast.next_landing(shown, i) is some(minute) { paint_diamond(pen, at(minute, radius)) }
+    for minute in forecast.landings(shown, i) { paint_diamond(pen, at(minute, radius)) }
   }
 }
 

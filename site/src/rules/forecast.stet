@@ -17,15 +17,12 @@ pub fn lands_tomorrow(current: Week) -> Bool {
   delays.any(delay => current.time() + delay > minutes_per_day)
 }
 
-// The minute at which the tower's sound gets to a village: that of a ring that's on its way, or
-// else that of one given now.
-pub fn next_landing(current: Week, village: Int) -> Int? {
+// The minutes at which the tower's sound gets to a village: that of each ring that's on its way,
+// and that of one given now.
+pub fn landings(current: Week, village: Int) -> List<Int> {
   valley = current.valley
-  delay = try valley.delay(valley.tower, valley.villages[village].place)
-  if current.peals.first_where(it => it.bell == :tower and it.rung_at + delay > current.now)
-      is some(peal) {
-    return peal.rung_at + delay
-  }
-
-  if current.can_ring() { current.now + delay } else { none }
+  delay = valley.delay(valley.tower, valley.villages[village].place) else return []
+  var minutes = current.peals.filter(it => it.bell == :tower).map(it => it.rung_at + delay)
+  if current.can_ring() { minutes.push(current.now + delay) }
+  minutes.filter(minute => minute > current.now)
 }

@@ -20,6 +20,6 @@ test "the landings are just the minutes at which the tower is then heard, if you
   run_until(edit played, current.now + longest_flight)
   for i in 0..current.noons.size {
     heard = played.nudges[current.nudges.size..].filter(it => it.village == i and it.bell == :tower)
-    expect [i].filter_map(it => next_landing(current, it)) == heard.map(it => Int(it.heard_at))
+    expect landings(current, i) == heard.map(it => Int(it.heard_at))
   }
 }
