@@ -31,3 +31,13 @@ test "a line runs from a village's first noon to its present one, and the ends s
   ends.sort()
   expect ends[ends.size - 1] - ends[0] == played.spread()
 }
+
+test "the forecast stays on the chart when two rings would land in one day" {
+  var played = Week(Level.three_steeples.valley())
+  week.run_until(edit played, 2820)
+  expect played.ring()
+  week.run_until(edit played, 2880)
+  expect played.ring()
+  (low, high) = extent(played)
+  expect future(played, played.tonight(), 2).all(mark => low < mark.noon < high)
+}
