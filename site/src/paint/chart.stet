@@ -25,7 +25,8 @@ fn Axes.at(self, minute: Int, noon: Int) -> Spot {
 fn Axes.plot(self, marks: [Mark]) -> List<Spot> { marks.map(mark => @at(mark.minute, mark.noon)) }
 
 pub fn paint(pen: Pen, shown: Week, ahead: Forecast) {
-  (low, high) = drift.extent(shown)
+  tonight = ahead.rung else ahead.silent
+  (low, high) = drift.extent(shown, tonight)
   (width, height) = (F64(pen.canvas.client_width), F64(pen.canvas.client_height))
   axes = Axes { width, height, low, high }
   begin_picture(pen, width)
@@ -35,7 +36,6 @@ pub fn paint(pen: Pen, shown: Week, ahead: Forecast) {
     disc(pen, axes.at(peal.rung_at, low), 3.5, gold)
   }
 
-  tonight = ahead.rung else ahead.silent
   for i in 0..shown.noons.size {
     to_come = axes.plot(drift.future(shown, tonight, i))
     line(pen, to_come, village_color(i), 1.5, dashes: [1.5, 4.0])

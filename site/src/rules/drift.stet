@@ -57,7 +57,16 @@ pub fn future(current: Week, later: Week, village: Int) -> List<Mark> {
 }
 
 // The earliest and the latest noon that the chart makes room for.
-pub fn extent(current: Week) -> (Int, Int) {
+pub fn extent(current: Week, later: Week) -> (Int, Int) {
+  require later.noons.size == current.noons.size
+  claim every village in 0..current.noons.size {
+    every mark in past(current, village) { result.0 < mark.noon < result.1 }
+  }
+
+  claim every village in 0..current.noons.size {
+    every mark in future(current, later, village) { result.0 < mark.noon < result.1 }
+  }
+
   span = clock.span_of(current.noons)
   room = if current.outcome == :undecided { headroom } else { margin }
   var low = span.start - room, high = span.start + span.length + room

@@ -15,8 +15,8 @@ test "a line runs from a village's first noon to its present one, and the ends s
     _ = played.ring()
   }
 
-  (low, high) = extent(played)
   tonight = played.tonight()
+  (low, high) = extent(played, tonight)
   var ends = List<Int>()
   for i, village in played.valley.villages {
     (before, after) = (past(played, i), future(played, tonight, i))
@@ -38,6 +38,6 @@ test "the forecast stays on the chart when two rings would land in one day" {
   expect played.ring()
   week.run_until(edit played, 2880)
   expect played.ring()
-  (low, high) = extent(played)
+  (low, high) = extent(played, played.tonight())
   expect future(played, played.tonight(), 2).all(mark => low < mark.noon < high)
 }
