@@ -8,7 +8,7 @@ import ./week { Nudge, Week, leads_to }
 
 part proofs/drift
 
-// Room for the largest nudge, so that the forecast's lines mostly stay on the chart.
+// Room for the largest nudge, so that the axis seldom has to move as the forecast does.
 const headroom = 180
 const margin = 20
 const axis_step = 120
@@ -71,12 +71,31 @@ pub fn extent(current: Week, later: Week) -> (Int, Int) {
   room = if current.outcome == :undecided { headroom } else { margin }
   var low = span.start - room, high = span.start + span.length + room
   for village in 0..current.noons.size {
-    for mark in past(current, village) {
-      (low, high) = (min(low, mark.noon - margin), max(high, mark.noon + margin))
+    invariant every done in 0..village {
+      every mark in past(current, done) { low < mark.noon < high }
     }
+
+    invariant every done in 0..village {
+      every mark in future(current, later, done) { low < mark.noon < high }
+    }
+
+    (low, high) = widened(low, high, past(current, village))
+    (low, high) = widened(low, high, future(current, later, village))
   }
 
   (low.floor_div(axis_step) * axis_step, high.ceil_div(axis_step) * axis_step)
+}
+
+fn widened(low: Int, high: Int, marks: [Mark]) -> (Int, Int) {
+  claim result.0 <= low and high <= result.1
+  claim every mark in marks { result.0 < mark.noon < result.1 }
+
+  var bounds = (low, high)
+  for mark in marks {
+    bounds = (min(bounds.0, mark.noon - margin), max(bounds.1, mark.noon + margin))
+  }
+
+  bounds
 }
 
 fn present_noon(current: Week, village: Int) -> Int {
