@@ -50,3 +50,14 @@ test "the list of valleys keeps its own keys" {
   tab.press("space")
   expect read(tab, "#valleys") == "2. The Long Meadow"
 }
+
+test "P pauses after a look at the list of valleys" {
+  tab = open_game()
+  start_week(tab)
+  wait_until(tab, 60)
+  tab.click(css("#valleys"))
+  tab.press("escape")
+  tab.press("p")
+  wait(2s)
+  expect read(tab, "#time") == "01:00"
+}
