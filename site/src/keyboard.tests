@@ -1,5 +1,5 @@
 import test_tabs { css, wait }
-import ./playing { finish_day, open_game, read, start_week, wait_until }
+import ./playing { finish_day, minute_shown, open_game, read, start_week, wait_until }
 
 with test_tabs
 
@@ -60,4 +60,22 @@ test "P pauses after a look at the list of valleys" {
   tab.press("p")
   wait(2s)
   expect read(tab, "#time") == "01:00"
+}
+
+test "the keys pause, step and hurry, whichever control has the focus" {
+  set_time_limit(120s)
+  tab = open_game()
+  start_week(tab)
+  tab.focus(css("#valleys"))
+  for _ in 0..tab.count(css("button:not([tabindex='-1']), input, select, a")) {
+    tab.press("p")
+    expect tab.is_visible("Resume")
+    before = minute_shown(tab)
+    tab.press("right")
+    expect minute_shown(tab) == before + 10
+    tab.press("h")
+    expect tab.attribute("Hurry", "aria-pressed") == "true"
+    expect tab.count(css("[role=option]")) == 0
+    tab.press("tab")
+  }
 }
