@@ -30,7 +30,7 @@ claim never uses game.pass_minute except [game.keep_time, game.step]
 claim never uses game.step except [Pacing, keyboard.press]
 
 view Page() {
-  <div class="page dark" on.keydown={keyboard.press(event)}>
+  <div class="page dark" on.keydown={_ = keyboard.press(event)}>
     <Toolbar/>
     <main>
       <ValleyMap/>

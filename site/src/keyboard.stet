@@ -13,20 +13,23 @@ pub const commands: List<Command<Move>> = [
 
 var listener = shortcuts.Listener()
 
-pub fn press(event: KeyEvent) {
+// Returns whether the game took the key.
+pub fn press(event: KeyEvent) -> Bool {
   // A key that's held down would otherwise spend each day's ring on the stroke of midnight.
   if event.repeat and event.key is " " | "Enter" {
     event.prevent_default()
-    return
+    return true
   }
 
-  if not game.is_under_way { return }
-  move = @listener.press(event, commands) else return
-  if event.repeat and move != :step { return }
+  if not game.is_under_way { return false }
+  move = @listener.press(event, commands) else return false
+  if event.repeat and move != :step { return true }
   match move {
     :ring => game.ring()
     :pause => game.start_or_pause()
     :step => game.step()
     :hurry => game.toggle_hurry()
   }
+
+  true
 }

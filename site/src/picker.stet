@@ -1,11 +1,19 @@
 // The list of valleys.
 import widgets/menus
 import ./game
+import ./keyboard
 import ./records
 import ./rules/levels { Level }
 
+// The button opens its list at any letter, even one that's meant for the game.
+fn offer_to_game(event: KeyEvent) {
+  if not keyboard.press(event) { return }
+  menus.close_menu()
+  event.stop_propagation()
+}
+
 pub view ValleyPicker() {
-  <menus.Select id="valleys" popup_label="Valleys">
+  <menus.Select id="valleys" popup_label="Valleys" on.keydown={offer_to_game(event)}>
     view label() { "{Int(game.level) + 1}. {game.level.title}" }
     for level in Level.all {
       <menus.Option
