@@ -103,3 +103,14 @@ test "a win is rung in three times, by every village at once" with Speaker = Ear
   expect Speaker.strokes[12..].map(it => it.seconds_from_now.to_fixed(1)).join(" ")
     == "0.0 0.0 0.0 1.2 1.2 1.2 2.3 2.3 2.3"
 }
+
+test "the tower sounds after the bells were unmuted in another tab" with Speaker = Ear {} {
+  set_time_limit(120s)
+  tab = open_game()
+  tab.click("Mute")
+  start_week(tab)
+  tab.store(:local, "muted", "false")
+  tab.click("Ring the bell")
+  expect tab.is_visible("Mute")
+  expect Speaker.pitches() == [tower]
+}
