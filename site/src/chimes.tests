@@ -114,3 +114,25 @@ test "the tower sounds after the bells were unmuted in another tab" with Speaker
   expect tab.is_visible("Mute")
   expect Speaker.pitches() == [tower]
 }
+
+test "the bells sound just when the toolbar says so, wherever that was set" with Speaker = Ear {} {
+  set_time_limit(4m)
+  tab = open_game()
+  if each(false, true) { tab.click("Mute") }
+  start_week(tab)
+
+  // Between them, the two runs follow each way of muting with each way of unmuting.
+  for is_here in [false, true, false, false, true, true] {
+    was_muted = tab.is_visible("Unmute")
+    if is_here {
+      tab.click(if was_muted { "Unmute" } else { "Mute" })
+    } else {
+      tab.store(:local, "muted", "{not was_muted}")
+    }
+
+    Speaker.strokes = []
+    play_days(tab, [60])
+    expect tab.is_visible("Mute") == was_muted
+    expect if was_muted { Speaker.pitches().has(tower) } else { Speaker.pitches() == [] }
+  }
+}
