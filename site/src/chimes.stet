@@ -36,6 +36,9 @@ pub action toggle() {
 
 pub fn strike(bell: Bell, seconds_from_now: F64 = 0.0) {
   if @is_muted { return }
+
+  // Another tab may have unmuted the bells since the last click here.
+  wake()
   context = @audio else return
   (pitch, loudness, seconds) = match bell {
     :tower => (tower_pitch, 0.14, 5.0)
