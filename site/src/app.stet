@@ -12,6 +12,7 @@ import ./paint/shapes { CanvasText, Lettering }
 import ./picker { ValleyPicker }
 import ./rules/levels
 import ./rules/play { Play }
+import ./session
 import ./toolbar { Toolbar }
 
 with Lettering = CanvasText {}, Speaker = WebAudio {}
@@ -19,7 +20,7 @@ with Lettering = CanvasText {}, Speaker = WebAudio {}
 // These cover every handler and task. Each way of changing the week has just one door.
 claim never uses Play.ring except [game.ring]
 claim never uses Play.tick except [game.pass_minute]
-claim never uses Play.new except [game.visit, game.first_play]
+claim never uses Play.new except [game.visit, session.first_play]
 
 // Only the player's own controls spend a ring or give up a week, and time passing does neither.
 claim never uses game.ring except [Rope, ValleyMap, keyboard.press]

@@ -4,7 +4,7 @@ import ./paint/festival
 import ./records
 import ./rules/forecast
 import ./rules/levels { Level }
-import ./rules/play { Play }
+import ./session
 
 // An hour passes in a second.
 const minutes_per_ms = 0.06
@@ -16,25 +16,22 @@ const longest_frame_ms = 250.0
 
 pub type Pace = waiting | running | hurrying | paused
 
-var play = first_play()
 pub var pace = Pace.waiting
 
 // How long the valley has been celebrating, in the game's minutes.
 pub var festival_minutes = 0
 
-pub live level = @play.level
-pub live current = @play.week
-pub live is_over = @play.week.outcome != :undecided
+pub live level = session.play.level
+pub live current = session.play.week
+pub live is_over = session.play.week.outcome != :undecided
 pub live is_under_way = @pace != :waiting and not @is_over
 pub live can_ring = @is_under_way and @current.can_ring()
 pub live ahead = forecast.of(@current)
 
-fn first_play() -> Play { Play(records.first_unwon()) }
-
 pub fn visit(chosen: Level) {
   claim @level == chosen and @current.now == 0 and @current.peals.is_empty() and @pace == :waiting
 
-  @play = Play(chosen)
+  session.begin(chosen)
   @pace = :waiting
   @festival_minutes = 0
 }
@@ -46,13 +43,13 @@ pub fn start_or_pause() {
 }
 
 pub fn pause() {
-  claim identical(@play, old @play)
+  claim identical(session.play, old session.play)
 
   if @is_under_way { @pace = :paused }
 }
 
 pub fn toggle_hurry() {
-  claim identical(@play, old @play)
+  claim identical(session.play, old session.play)
 
   if @is_under_way {
     @pace = if @pace == :hurrying { :running } else { :hurrying }
@@ -67,7 +64,7 @@ pub fn step() {
 }
 
 pub fn ring() {
-  if not @is_under_way or not @play.ring() { return }
+  if not @is_under_way or not session.ring() { return }
   chimes.strike(:tower)
   if @pace == :paused { @pace = :running }
 }
@@ -76,13 +73,13 @@ fn pass_minute() {
   if @is_over { return }
 
   // Reading `current` here would copy the week once a minute, and not just once a frame.
-  rung_before = @play.week.peals.size
-  @play.tick()
-  if @play.week.outcome == :together { records.add_win(@play) }
-  for peal in @play.week.peals[rung_before..] { chimes.strike(peal.bell) }
+  rung_before = session.play.week.peals.size
+  session.tick()
+  if session.play.week.outcome == :together { records.add_win(session.play) }
+  for peal in session.play.week.peals[rung_before..] { chimes.strike(peal.bell) }
 
   // Hurrying ends at midnight, so that it never costs the next day's ring.
-  if @pace == :hurrying and @play.week.time() == 0 { @pace = :running }
+  if @pace == :hurrying and session.play.week.time() == 0 { @pace = :running }
 }
 
 task keep_time {

@@ -6,6 +6,7 @@ import ./week { Week }
 
 pub type Play { pub readonly level: Level, pub readonly week: Week }
   claim @week.valley == @level.valley()
+  claim every method { @week.goes_on_from(old @week) }
 
 pub fn Play.new(level: Level) -> Play {
   claim result.level == level and result.week.now == 0 and result.week.peals.is_empty()

@@ -113,6 +113,15 @@ pub type Week {
     }
   }
 
+  claim every method { @goes_on_from(old self) }
+
+// Whether no time and no peal has been taken back since then.
+pub spec fn Week.goes_on_from(self, earlier: Week) -> Bool {
+  @now >= earlier.now
+    and @peals.size >= earlier.peals.size
+    and @peals[..earlier.peals.size] == earlier.peals
+}
+
 pub fn day_of(minute: Int) -> Int { minute / minutes_per_day }
 
 pub fn Week.new(valley: Valley) -> Week {

@@ -1,0 +1,28 @@
+// The one Play that counts. Only this file can assign to it, so no other can put back an old one.
+// Keep the file to these three changes, and put the code that decides on them in game.stet.
+import ./records
+import ./rules/levels { Level }
+import ./rules/play { Play }
+
+pub var play = first_play()
+
+fn first_play() -> Play { Play(records.first_unwon()) }
+
+pub fn begin(level: Level) {
+  claim @play.level == level and @play.week.now == 0 and @play.week.peals.is_empty()
+
+  @play = Play(level)
+}
+
+pub fn ring() -> Bool {
+  claim @play.week.goes_on_from(old @play.week)
+  claim result == old @play.week.can_ring() and not @play.week.can_ring()
+
+  @play.ring()
+}
+
+pub fn tick() {
+  claim @play.week.goes_on_from(old @play.week)
+
+  @play.tick()
+}
