@@ -23,7 +23,7 @@ claim never uses Play.tick except [game.pass_minute]
 claim never uses Play.new except [game.visit, session.first_play]
 
 // Only the player's own controls spend a ring or give up a week, and time passing does neither.
-claim never uses game.ring except [Rope, ValleyMap, keyboard.press]
+claim never uses game.ring except [Rope, map_view.Tower, keyboard.press]
 claim never uses game.visit except [Toolbar, Result]
 
 // Time passes only with the frames, or by a step that the player asks for.

@@ -21,16 +21,7 @@ pub view ValleyMap() {
       on.mount={await keep_painted(element, pen => paint_life(pen))}
     ></canvas>
     <Signposts/>
-    // This is a second bell rope, for whoever reaches for the tower itself.
-    <Label class="tower" spot={spot_of(game.current.valley.tower) - xy(0.0, 20.0)}>
-      <button
-        class="plain"
-        tabindex="-1"
-        aria-label="Your tower"
-        disabled={not game.can_ring}
-        on.click={game.ring()}
-      ></button>
-    </Label>
+    <Tower/>
     for i, village in game.current.valley.villages key i {
       <Label class="village" spot={spot_of(village.place) + xy(0.0, 42.0)}>
         <b style.color={village_color(i)}>{village.name}</b>
@@ -39,6 +30,19 @@ pub view ValleyMap() {
       </Label>
     }
   </div>
+}
+
+// This is a second bell rope, for whoever reaches for the tower itself.
+view Tower() {
+  <Label class="tower" spot={spot_of(game.current.valley.tower) - xy(0.0, 20.0)}>
+    <button
+      class="plain"
+      tabindex="-1"
+      aria-label="Your tower"
+      disabled={not game.can_ring}
+      on.click={game.ring()}
+    ></button>
+  </Label>
 }
 
 // Each says how long the tower's sound takes to get to a village.
