@@ -103,13 +103,12 @@ pub type Week {
     (spread <= close_enough) == (@outcome == :together and day == @nightly_spreads.size - 1)
   }
 
-  // Nobody loses early, or with the noons together, and nobody wins with them apart.
-  claim if @outcome == :apart {
-    @now == minutes_per_week and clock.span_of(@noons).length > close_enough
-  }
+  // Nobody loses early, or with the noons together, and nobody wins with them apart. The figures
+  // are written out, so that a slip in the code's own can't change both.
+  claim if @outcome == :apart { @now == 7 * 24 * 60 and clock.span_of(@noons).length > 30 }
   claim if @outcome == :together {
     every a in @noons {
-      every b in @noons { clock.distance(a, b) <= close_enough }
+      every b in @noons { clock.distance(a, b) <= 30 }
     }
   }
 
