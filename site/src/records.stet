@@ -7,6 +7,23 @@ import ./rules/play { Play }
 data Records { fewest_days: Map<Text, Int> = Map() }
 Records is Json
 
+fn Records.keep_best(edit self, valley: Str, days: Int) {
+  claim @fewest_days.get(valley) is some(best)
+    and best <= days
+    and (best == days or (old @fewest_days).get(valley) == best)
+
+  // No win is ever lost, or replaced by a slower one.
+  claim every name, before in old @fewest_days {
+    @fewest_days.get(name) is some(after)
+      and after <= before
+      and (name == valley or after == before)
+  }
+
+  claim every name, _ in @fewest_days { name == valley or (old @fewest_days).has(name) }
+
+  @fewest_days[valley] = min(days, @fewest_days.get(valley) else days)
+}
+
 live saved = storage.slot("records", Records {})
 
 pub fn stars_in(level: Level) -> Int {
@@ -18,9 +35,7 @@ pub fn add_win(won: Play) {
   proved require won.week.outcome == :together
 
   (level, days) = (won.level, won.days_to_win())
-  @saved.change(
-    it => it.fewest_days[level.name] = min(days, it.fewest_days.get(level.name) else days)
-  )
+  @saved.change(it => it.keep_best(level.name, days))
 }
 
 pub fn first_unwon() -> Level {
