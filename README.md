@@ -11,6 +11,18 @@ It's written in Stet, whose pages are experimental, and has only been tried in C
     stet prove
     stet test --scripts    # needs Node 22.15 or later, Python 3.10 or later, and Chromium
 
+## Open questions for the owner
+
+1. **Should a win count if a ring that's still in the air would undo it?** It does. The Night Bell is
+   built on that: in every win that a search found there, the last ring would go on to leave the noons
+   over 90 minutes apart. If a win had to last, that valley would need a new layout, and All Hours
+   would probably need a par of six.
+2. **Should a week that's under way be kept?** A reload, Start over or another valley ends it without
+   asking. It could be saved as its ring times, and the two buttons could ask first.
+3. **Should Space press a button that was reached with Tab?** During a week it always rings, even on
+   Pause, and Enter presses the button. It could ring only if the button had been clicked.
+4. **Should the list of valleys pause the week,** as the help does? Time runs on while it's open.
+
 ## How to play
 
 A day lasts 24 seconds. Press **Space**, the gold button or the tower to ring. **P** pauses, **→**
@@ -36,35 +48,41 @@ These are **proved**, for any valley and any play:
 - A ridge blocks just the paths that cross it or touch it, anywhere on the map. So it blocks the
   same pairs in both directions, and sound takes as long either way.
 - Every peal is heeded once by each other village that no ridge hides, in the first minute that its
-  sound has spread that far. No clock moves at any other time, or by the act of ringing.
+  sound has spread that far, unless the week ends first. No clock moves at any other time, or by the
+  act of ringing.
 - Each nudge is toward the nearer noon, never past it, and of just the size given above for the bell
   that was heard, rounded down to a minute. A village's nudges lead from its first noon to its
   present one.
 - A village's bell rings just when its own clock comes round to noon.
 - The tower is never rung twice in a day, however many days it was silent. Until the week is over, a
-  ring is accepted whenever that day has had none.
+  ring is accepted whenever that day has had none. Nothing that's done to a week takes back a
+  ring or a minute.
 - The noons are measured at each midnight, and every night's spread is kept. A week is won on the
-  first night that they're all within the limit, and otherwise lost at the end of Sunday.
-- A win is recorded only from a week that's been won. Its days are the days that were played, and
-  the stars for that many days are as given above.
+  first night that they're all within 30 minutes, and otherwise lost at the end of Sunday.
+- The function that records a win is only given a week that's been won. A win's days are the days
+  that were played, and the stars for that many days are as given above. Adding a result to the
+  records keeps the better one, and leaves the other valleys' alone. That these steps are joined up,
+  and reach the browser's storage, is only tested.
 - The points of a village's solid line on the chart run from its first noon to its present one, with
-  a step for each of its nudges and no others.
+  a step for each of its nudges and no others. The range that's worked out for the chart's axis holds
+  every point of the solid lines and the dotted ones.
 - The outline that cuts off a ring on the map holds just the places that the ridge hides from that
   bell. A ridge that's exactly in line with the bell gets no outline, so the tests below cover those.
 
 The **compiler checks** these of every handler and task, by the claims in site/src/app.stet:
 
 - The week that's being played is a `Play`, which can only be rung, moved on a minute or begun
-  again. Each of those has one function in game.stet, apart from the week that the page opens with.
-- Only the rope, the map and the keys can spend a ring. Only the toolbar and a week's result can
+  again. Each of those has one function in session.stet and one caller in game.stet, apart from the
+  week that the page opens with.
+- Only the rope, the tower and the keys can spend a ring. Only the toolbar and a week's result can
   start another week. Time passes only with the frames, or by a step from the buttons or the keys.
 
-No claim would stop new code in game.stet from keeping an old `Play` and putting it back, which would
-undo a ring. No other file can assign to the one that counts.
+Only session.stet can assign to the `Play` that counts, and its ring and tick are proved to take
+nothing back. No claim would stop a new function in that file from putting back an old one.
 
 These are **only tested**:
 
-- That the limit is 30 minutes, and how fast sound is. The claims read both from the code.
+- How fast sound is. The claims read that from the code.
 - That each valley can be won in par, and that none comes together if you stay silent. Par is the
   best that a search found, so it may be beaten.
 - Painting the rings. In all seven valleys, each bell's ring is read back as it gets to each village,
@@ -75,6 +93,8 @@ These are **only tested**:
 - The words on the map's tags, and the hours on the chart and the dial, in the first valley.
 - The forecast and its dotted lines, saving a win, what each button and key does, and the other
   figures and pictures that the page shows. The pictures are read back at chosen pixels.
+- The layout, at widths from 320 to 1380 pixels: that the map's labels and the days' logs don't overlap,
+  and that a result's buttons don't appear where the week's were.
 
 No rule is left to a check at run time.
 
