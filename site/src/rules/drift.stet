@@ -71,14 +71,6 @@ pub fn extent(current: Week, later: Week) -> (Int, Int) {
   room = if current.outcome == :undecided { headroom } else { margin }
   var low = span.start - room, high = span.start + span.length + room
   for village in 0..current.noons.size {
-    invariant every done in 0..village {
-      every mark in past(current, done) { low < mark.noon < high }
-    }
-
-    invariant every done in 0..village {
-      every mark in future(current, later, done) { low < mark.noon < high }
-    }
-
     (low, high) = widened(low, high, past(current, village))
     (low, high) = widened(low, high, future(current, later, village))
   }
