@@ -13,15 +13,9 @@ It's written in Stet, whose pages are experimental, and has only been tried in C
 
 ## Open questions for the owner
 
-1. **Should a win count if a ring that's still in the air would undo it?** It does. The Night Bell is
-   built on that: in every win that a search found there, the last ring would go on to leave the noons
-   over 90 minutes apart. If a win had to last, that valley would need a new layout, and All Hours
-   would probably need a par of six.
-2. **Should a week that's under way be kept?** A reload, Start over or another valley ends it without
-   asking. It could be saved as its ring times, and the two buttons could ask first.
-3. **Should Space press a button that was reached with Tab?** During a week it always rings, even on
+1. **Should Space press a button that was reached with Tab?** During a week it always rings, even on
    Pause, and Enter presses the button. It could ring only if the button had been clicked.
-4. **Should the list of valleys pause the week,** as the help does? Time runs on while it's open.
+2. **Should the list of valleys pause the week,** as the help does? Time runs on while it's open.
 
 ## How to play
 
@@ -35,9 +29,16 @@ steps ten minutes, and **H** hurries to midnight, which is when the noons are me
 Your bell moves a clock halfway to noon, and a village's bell moves it a quarter of the way. From six
 in the evening to six in the morning, by their own clock, keepers are drowsy: the nudge fades to
 nothing at midnight, when neither noon is the nearer. A win in par earns three stars, and one a day
-later earns two. Sound that's still in the air at midnight doesn't count toward that night's
-measure, so a late ring can single out the near villages. A week that's under way isn't kept after
-a reload.
+later earns two.
+
+Sound that's still on its way at midnight doesn't count that night, so a late ring can single out the
+near villages. It's heard the next morning, or never if the week has ended. A win stands even with a
+ring in the air that would have undone it. The dial marks no landing after Sunday's midnight, and none
+once the week is over. One at 24:00 exactly is heard. When a ring would be too late for some village,
+the forecast says that they won't hear it "until tomorrow", or on Sunday "in time".
+
+Start over and choosing another valley end the week at once, without asking. A week that's under way
+isn't kept after a reload.
 
 ## The rules, and how they're kept
 
