@@ -1,5 +1,5 @@
 import test_tabs { css, wait }
-import ./playing { finish_day, minute_shown, open_game, read, start_week, wait_until }
+import ./playing { finish_day, minute_shown, open_at_one, open_game, read, start_week, wait_until }
 
 with test_tabs
 
@@ -78,4 +78,32 @@ test "the keys pause, step and hurry, whichever control has the focus" {
     expect tab.count(css("[role=option]")) == 0
     tab.press("tab")
   }
+}
+
+test "Space presses Pause when Tab has reached it, and rings when Shift+Tab has reached the bell" {
+  tab = open_at_one()
+  tab.press("tab")
+  tab.press("space")
+  wait(2s)
+  expect read(tab, "#time, #rope") == "01:00 | Ring the bell" and tab.is_visible("Resume")
+  tab.press("shift+tab")
+  tab.press("space")
+  expect read(tab, "#rope") == "Rung today at 01:00"
+}
+
+test "Space steps ten minutes when Tab has reached that button" {
+  tab = open_at_one()
+  for key in ["p", "tab", "tab", "space"] { tab.press(key) }
+  wait(2s)
+  expect read(tab, "#time, #rope") == "01:10 | Ring the bell" and tab.is_visible("Resume")
+}
+
+test "Space opens the help when Shift+Tab has reached it, and again once it's been closed" {
+  tab = open_at_one()
+  for key in ["p", "shift+tab", "space"] { tab.press(key) }
+  expect tab.is_visible("Close")
+  tab.press("escape")
+  expect not tab.is_visible("Close")
+  tab.press("space")
+  expect tab.is_visible("Close") and read(tab, "#rope") == "Ring the bell"
 }

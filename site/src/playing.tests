@@ -24,6 +24,14 @@ pub fn wait_until(tab: BrowserTab, minute: Int) {
   expect minute_shown(tab) == minute
 }
 
+// Three Steeples at 01:00 on Monday, with the day running and the focus on the rope.
+pub fn open_at_one() -> BrowserTab {
+  tab = open_game()
+  start_week(tab)
+  wait_until(tab, 60)
+  tab
+}
+
 // Starts the week with a short frame, so that no later one ends on the very edge of a minute.
 pub fn start_between_minutes(tab: BrowserTab) {
   start_week(tab)
