@@ -80,6 +80,19 @@ pub fn color_on(tab: BrowserTab, canvas: Str, x: F64, y: F64) -> TestColor {
   tab.color_at(css(canvas), x * scale, y * scale)
 }
 
+// What can be opened over the game, with its button, and a control in it that only closes it.
+pub table Popup | button: Str                        | closer: Str {
+  help          | "button[aria-label='How to play']" | "dialog header button"
+  list          | "#valleys"                         | "[role=option][aria-selected=true]"
+}
+
+pub fn is_open(tab: BrowserTab, popup: Popup) -> Bool { tab.is_visible(css(popup.closer)) }
+
+// Presses Shift+Tab until the focus gets to an element.
+pub fn tab_back_to(tab: BrowserTab, selector: Str) {
+  while not tab.is_focused(css(selector)) { tab.press("shift+tab") }
+}
+
 pub fn visit_valley(tab: BrowserTab, title: Str) {
   tab.click(css("#valleys"))
   tab.click(css("[role=option]", showing: title))
