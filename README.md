@@ -13,14 +13,18 @@ It's written in Stet, whose pages are experimental, and has only been tried in C
 
 ## Open questions for the owner
 
-1. **Should Space press a button that was reached with Tab?** During a week it always rings, even on
-   Pause, and Enter presses the button. It could ring only if the button had been clicked.
-2. **Should the list of valleys pause the week,** as the help does? Time runs on while it's open.
+1. **Should the list of valleys pause the week,** as the help does? Time runs on while it's open.
 
 ## How to play
 
 A day lasts 24 seconds. Press **Space**, the gold button or the tower to ring. **P** pauses, **→**
 steps ten minutes, and **H** hurries to midnight, which is when the noons are measured.
+
+If Tab or Shift+Tab brought the focus to a button, Space presses that button once, as Enter does, so
+it rings only on the bell's. After a click or a tap, or with the focus on no button, Space rings and
+leaves the button alone. P, H and → work from any button, and don't change how it was reached. Nor
+does opening and closing the help or the list of valleys, which gives the focus back to its button.
+Before a week and after it there's nothing to ring, and Space presses whichever button has the focus.
 
 - The **map** shows the rings of sound, and how long yours takes to reach each village.
 - The **dial** shows each noon, when a ring would land, and where that would leave the noon tonight.

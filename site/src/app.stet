@@ -3,6 +3,7 @@ import ./chart_view { Chart }
 import ./chimes { Speaker, WebAudio }
 import ./controls { Pacing, Readings, Rope }
 import ./dial_view { Dial }
+import ./focus
 import ./game
 import ./keyboard
 import ./map_view { ValleyMap }
@@ -31,7 +32,7 @@ claim never uses game.pass_minute except [game.keep_time, game.step]
 claim never uses game.step except [Pacing, keyboard.press]
 
 view Page() {
-  <div class="page dark" on.keydown={_ = keyboard.press(event)}>
+  <div class="page dark" on.keydown={_ = keyboard.press(event)} on.mousedown={focus.note_mousedown(event)}>
     <Toolbar/>
     <main>
       <ValleyMap/>

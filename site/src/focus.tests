@@ -62,7 +62,12 @@ fn close(tab: BrowserTab, popup: Popup, closing: Closing) {
     }
     :click => tab.click(css(popup.closer))
     :click_outside => {
-      tab.point_at(css(if popup == :help { "html" } else { ".floating-backdrop" }), 2.0, 2.0)
+      if popup == :help {
+        tab.point_at(css("dialog"), -20.0, 20.0)
+      } else {
+        tab.hover(css(".floating-backdrop"))
+      }
+
       tab.pointer_down()
       tab.pointer_up()
     }

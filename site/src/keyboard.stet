@@ -1,5 +1,6 @@
 // The keys that play the game.
 import widgets/shortcuts { Command }
+import ./focus
 import ./game
 
 pub type Move = ring | pause | step | hurry
@@ -21,6 +22,8 @@ pub fn press(event: KeyEvent) -> Bool {
     return true
   }
 
+  if shortcuts.keys_of(event) is some("tab" | "shift+tab") { focus.note_tab() }
+  if event.key == " " and focus.is_on_button_that_takes_space() { return false }
   if not game.is_under_way { return false }
   move = @listener.press(event, commands) else return false
   if event.repeat and move != :step { return true }

@@ -42,6 +42,14 @@ test "Space rings even after another button was clicked, and leaves that button 
   expect read(tab, "#rope") == "Rung today at 01:00" and tab.is_visible("Unmute")
 }
 
+test "a pause by the keys doesn't give Space to the button that was clicked" {
+  tab = open_at_one()
+  tab.click("Mute")
+  tab.press("p")
+  tab.press("space")
+  expect read(tab, "#rope") == "Rung today at 01:00" and tab.is_visible("Unmute")
+}
+
 test "the list of valleys keeps its own keys" {
   tab = open_game()
   start_week(tab)
