@@ -1,6 +1,6 @@
 // Whether Space rings or presses a button, for every button and every way of getting to it.
 import test_tabs { BrowserTab, css, open_tab, wait }
-import ./playing { Popup, is_open, open_at_one, read, start_week, tab_back_to }
+import ./playing { Popup, is_open, open_at_one, press_beside, read, start_week, tab_back_to }
 
 with test_tabs
 
@@ -62,13 +62,7 @@ fn close(tab: BrowserTab, popup: Popup, closing: Closing) {
     }
     :click => tab.click(css(popup.closer))
     :click_outside => {
-      if popup == :help {
-        tab.point_at(css("dialog"), -20.0, 20.0)
-      } else {
-        tab.hover(css(".floating-backdrop"))
-      }
-
-      tab.pointer_down()
+      press_beside(tab, popup)
       tab.pointer_up()
     }
   }

@@ -88,6 +88,16 @@ pub table Popup | button: Str                        | closer: Str {
 
 pub fn is_open(tab: BrowserTab, popup: Popup) -> Bool { tab.is_visible(css(popup.closer)) }
 
+// Holds the pointer's button down on the page that's behind a popup.
+pub fn press_beside(tab: BrowserTab, popup: Popup) {
+  match popup {
+    :help => tab.point_at(css("dialog"), -20.0, 20.0)
+    :list => tab.hover(css(".floating-backdrop"))
+  }
+
+  tab.pointer_down()
+}
+
 // Presses Shift+Tab until the focus gets to an element.
 pub fn tab_back_to(tab: BrowserTab, selector: Str) {
   while not tab.is_focused(css(selector)) { tab.press("shift+tab") }
