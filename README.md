@@ -11,10 +11,6 @@ It's written in Stet, whose pages are experimental, and has only been tried in C
     stet prove
     stet test --scripts    # needs Node 22.15 or later, Python 3.10 or later, and Chromium
 
-## Open questions for the owner
-
-1. **Should the list of valleys pause the week,** as the help does? Time runs on while it's open.
-
 ## How to play
 
 A day lasts 24 seconds. Press **Space**, the gold button or the tower to ring. **P** pauses, **→**
@@ -25,6 +21,10 @@ it rings only on the bell's. After a click or a tap, or with the focus on no but
 leaves the button alone. P, H and → work from any button, and don't change how it was reached. Nor
 does opening and closing the help or the list of valleys, which gives the focus back to its button.
 Before a week and after it there's nothing to ring, and Space presses whichever button has the focus.
+
+Opening the help or the list of valleys pauses the week, and no time passes by itself while either is
+open. Closing it, or choosing the valley that's being played, leaves the week paused until you resume,
+hurry or ring. Before a week and after it, opening one changes nothing.
 
 - The **map** shows the rings of sound, and how long yours takes to reach each village.
 - The **dial** shows each noon, when a ring would land, and where that would leave the noon tonight.

@@ -89,6 +89,14 @@ test "however the help or the list is closed, its button counts as reached as it
     == (is_clicked, not is_clicked)
 }
 
+test "Tab closes the list and goes on to Start over, which Space then presses" {
+  tab = open_at_one()
+  tab.click(css("#valleys"))
+  tab.press("tab")
+  tab.press("space")
+  expect tab.is_visible("Start the week")
+}
+
 test "the bell rings as Space goes down, so holding it through midnight doesn't spend the next ring" {
   tab = open_at_one()
   for key in ["tab", "shift+tab"] { tab.press(key) }

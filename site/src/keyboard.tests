@@ -59,15 +59,17 @@ test "the list of valleys keeps its own keys" {
   expect read(tab, "#valleys") == "2. The Long Meadow"
 }
 
-test "P pauses after a look at the list of valleys" {
+test "P resumes and pauses after a look at the list of valleys" {
   tab = open_game()
   start_week(tab)
   wait_until(tab, 60)
   tab.click(css("#valleys"))
   tab.press("escape")
   tab.press("p")
+  wait_until(tab, 120)
+  tab.press("p")
   wait(2s)
-  expect read(tab, "#time") == "01:00"
+  expect read(tab, "#time") == "02:00"
 }
 
 test "the keys pause, step and hurry, whichever control has the focus" {

@@ -15,6 +15,7 @@ fn offer_to_game(event: KeyEvent) {
 pub view ValleyPicker() {
   <menus.Select id="valleys" popup_label="Valleys" on.keydown={offer_to_game(event)}>
     view label() { "{Int(game.level) + 1}. {game.level.title}" }
+    <KeepPaused/>
     for level in Level.all {
       <menus.Option
         selected={level == game.level}
@@ -25,6 +26,16 @@ pub view ValleyPicker() {
       </menus.Option>
     }
   </menus.Select>
+}
+
+// The list says nothing when it opens, but its contents are only drawn while it's open.
+view KeepPaused() {
+  task pause {
+    // The list stays open if a screen reader moves the focus to a control that resumes the week.
+    restart on game.pace
+
+    game.pause()
+  }
 }
 
 pub view Stars(count: Int) {

@@ -83,6 +83,17 @@ test "no key sets the week going under the help or the list, wherever in it the 
   }
 }
 
+test "the week stays paused if the focus is moved out of the open list" {
+  tab = open_at_one()
+  tab.click(css("#valleys"))
+  tab.focus("Resume")
+  for key in ["p", "h", "enter", "space"] {
+    tab.press(key)
+    wait(1s)
+    expect is_open(tab, :list) and read(tab, "#time, #rope") == "01:00 | Ring the bell"
+  }
+}
+
 test "before a week and after it, opening the list changes nothing" {
   set_time_limit(120s)
   tab = open_game()
