@@ -1,6 +1,9 @@
 import math { tau }
 import test_tabs { BrowserTab, css }
-import ./playing { hex_at, open_game, play_days, start_week, wait_until }
+import ./playing {
+  finish_day, hex_at, minute_shown, open_game, play_days, read, run_to, resume_between_minutes,
+  start_week, visit_valley, wait_until,
+}
 
 with test_tabs
 
@@ -46,4 +49,50 @@ test "today's ring has a mark of its own while last night's is still on its way"
   wait_until(tab, 30)
   expect color_at(tab, 0, 55, alder) == "#ffd76a"
   expect color_at(tab, 1, 55, alder) == "#ffd76a"
+}
+
+fn has_diamond(tab: BrowserTab, minute: Int, radius: F64) -> Bool {
+  color_at(tab, 0, minute, radius) == "#ffd76a"
+}
+
+test "a win stands with a ring still in the air, and the dial then marks no landing" {
+  set_time_limit(120s)
+  tab = open_game()
+  visit_valley(tab, "The Night Bell")
+  start_week(tab)
+  play_days(tab, [915, 1170, 1305])
+  wait_until(tab, 1350)
+  tab.click("Ring the bell")
+
+  // Curfew and Dusk End have the third track and the fourth, and are 2h 24m and 2h 41m away.
+  landings = [(54, 70.0), (71, 44.0)]
+  expect landings.all(((minute, track)) => has_diamond(tab, minute, track))
+  finish_day(tab)
+  expect read(tab, "#day, #spread, .result .stars") == "Thursday | 14m | ★★★"
+  expect not landings.any(((minute, track)) => has_diamond(tab, minute, track))
+}
+
+// Whether Alder, Brook and Cray each have a diamond where a ring now would get to them.
+fn diamonds_now(tab: BrowserTab) -> List<Bool> {
+  [(85, alder), (86, brook), (86, cray)].map(
+    ((delay, track)) => has_diamond(tab, minute_shown(tab) + delay, track)
+  )
+}
+
+test "the dial marks a landing on the next morning, but none after Sunday's midnight" {
+  set_time_limit(120s)
+  tab = open_game()
+  start_week(tab)
+  for _ in 0..5 { finish_day(tab) }
+  wait_until(tab, 23 * 60)
+  expect read(tab, "#day") == "Saturday" and diamonds_now(tab) == [true, true, true]
+  finish_day(tab)
+  wait_until(tab, 22 * 60 + 30)
+  resume_between_minutes(tab)
+  run_to(tab, 22 * 60 + 34)
+  expect diamonds_now(tab) == [true, true, true]
+  run_to(tab, 22 * 60 + 35)
+  expect diamonds_now(tab) == [true, false, false]
+  run_to(tab, 22 * 60 + 36)
+  expect diamonds_now(tab) == [false, false, false]
 }

@@ -39,7 +39,16 @@ pub fn start_between_minutes(tab: BrowserTab) {
   wait(15ms)
 }
 
-// After that, this runs on to any minute that's under a day away, by choosing each frame's length.
+// Does the same for a week that's already running.
+pub fn resume_between_minutes(tab: BrowserTab) {
+  tab.click("Pause")
+  wait(1s)
+  tab.click("Resume")
+  tab.set_frame_rate(100)
+  wait(15ms)
+}
+
+// After either, this runs on to any minute that's under a day away, by choosing each frame's length.
 pub fn run_to(tab: BrowserTab, minute: Int) {
   var now = minute - (minute - minute_shown(tab)).floor_mod(1440)
   for length in [15, 12, 10, 6, 5, 4, 3, 2, 1] {
