@@ -20,6 +20,10 @@ pub fn lands_tomorrow(current: Week) -> Bool {
 // The minutes at which the tower's sound gets to a village: that of each ring that's on its way,
 // and that of one given now.
 pub fn landings(current: Week, village: Int) -> List<Int> {
+  // Nothing is heard once a week is over, and none lasts past Sunday's midnight.
+  claim if current.outcome != :undecided { result.is_empty() }
+  claim every minute in result { current.now < minute <= 7 * 24 * 60 }
+
   valley = current.valley
   delay = valley.delay(valley.tower, valley.villages[village].place) else return []
   var minutes = current.peals.filter(it => it.bell == :tower).map(it => it.rung_at + delay)
