@@ -1,6 +1,6 @@
 // What ringing now would do, found by playing out the rest of the day both ways.
 import ./clock { minutes_per_day }
-import ./week { Week }
+import ./week { Week, minutes_per_week }
 
 // The week as it will be at midnight. `rung` is none once there's no ring left to give.
 pub data Forecast { silent: Week, rung: Week? }
@@ -24,9 +24,10 @@ pub fn landings(current: Week, village: Int) -> List<Int> {
   claim if current.outcome != :undecided { result.is_empty() }
   claim every minute in result { current.now < minute <= 7 * 24 * 60 }
 
+  if current.outcome != :undecided { return [] }
   valley = current.valley
   delay = valley.delay(valley.tower, valley.villages[village].place) else return []
   var minutes = current.peals.filter(it => it.bell == :tower).map(it => it.rung_at + delay)
   if current.can_ring() { minutes.push(current.now + delay) }
-  minutes.filter(minute => minute > current.now)
+  minutes.filter(minute => current.now < minute <= minutes_per_week)
 }
