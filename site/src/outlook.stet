@@ -1,7 +1,7 @@
 // The figures that the player chooses a moment by.
 import ./game
 import ./rules/forecast
-import ./rules/week { Week }
+import ./rules/week { Week, day_of, days_per_week }
 import ./words { duration }
 
 // A spread of this many minutes fills its bar.
@@ -10,10 +10,12 @@ const full_bar = 1200.0
 pub view Outlook() {
   <div class="outlook">
     <p>
-      if game.can_ring and forecast.lands_tomorrow(game.current) {
-        "Some won't hear a ring until tomorrow"
-      } else {
+      if not game.can_ring or not forecast.lands_after_midnight(game.current) {
         "How far apart they'll be at midnight"
+      } else if day_of(game.current.now) == days_per_week - 1 {
+        "Some won't hear a ring in time"
+      } else {
+        "Some won't hear a ring until tomorrow"
       }
     </p>
     if game.ahead.rung is some(rung) {

@@ -1,5 +1,7 @@
 import test_tabs
-import ./playing { finish_day, open_game, play_days, read, start_week, wait_until }
+import ./playing {
+  finish_day, open_game, play_days, read, resume_between_minutes, run_to, start_week, wait_until,
+}
 
 with test_tabs
 
@@ -40,4 +42,20 @@ test "the outlook says when a ring is too late to land today" {
   expect read(tab, ".outlook p") == "How far apart they'll be at midnight"
   tab.click("10 min")
   expect read(tab, ".outlook p") == "Some won't hear a ring until tomorrow"
+}
+
+test "on Sunday the outlook promises no tomorrow, and a ring that lands at 24:00 is in time" {
+  set_time_limit(120s)
+  tab = open_game()
+  start_week(tab)
+  for _ in 0..5 { finish_day(tab) }
+  wait_until(tab, 23 * 60)
+  expect read(tab, "#day, .outlook p") == "Saturday | Some won't hear a ring until tomorrow"
+  finish_day(tab)
+  wait_until(tab, 22 * 60 + 30)
+  resume_between_minutes(tab)
+  run_to(tab, 22 * 60 + 34)
+  expect read(tab, "#day, .outlook p") == "Sunday | How far apart they'll be at midnight"
+  run_to(tab, 22 * 60 + 35)
+  expect read(tab, ".outlook p") == "Some won't hear a ring in time"
 }

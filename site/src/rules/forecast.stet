@@ -11,7 +11,7 @@ pub fn of(current: Week) -> Forecast {
 }
 
 // Whether a ring now would still be on its way to some village at midnight.
-pub fn lands_tomorrow(current: Week) -> Bool {
+pub fn lands_after_midnight(current: Week) -> Bool {
   valley = current.valley
   delays = valley.villages.filter_map(village => valley.delay(valley.tower, village.place))
   delays.any(delay => current.time() + delay > minutes_per_day)
