@@ -50,6 +50,11 @@ view Rules() {
       " map join the bells that are in earshot."
     </p>
     <p>
+      <b>"Midnight doesn't wait."</b>
+      " Sound that's still on its way at midnight doesn't count that night. It's heard the next"
+      " morning, and never heard if the week has ended."
+    </p>
+    <p>
       <b>"Every bell sounds like noon."</b>
       " So the keeper moves the hands toward the nearer noon: halfway for your great bell, and a"
       " quarter of the way for another village's. From six in the evening to six in the morning, by"

@@ -1,4 +1,4 @@
-import test_tabs { wait }
+import test_tabs { css, wait }
 import ./playing { open_game, read, start_week, visit_valley, wait_until }
 
 with test_tabs
@@ -11,6 +11,15 @@ test "the help says who hears whom" {
     == "Ashcombe never Bramble | Bramble 1h 41m Ashcombe | Clover 1h 40m Dimity | Dimity 1h 43m Clover"
   tab.click("Close")
   expect tab.is_visible("Start the week")
+}
+
+test "the help says what midnight does to a late ring" {
+  tab = open_game()
+  tab.click("How to play")
+  expect tab.texts(css("dialog p", showing: "Midnight")) == [
+    "Midnight doesn't wait. Sound that's still on its way at midnight doesn't count that night. "
+      + "It's heard the next morning, and never heard if the week has ended.",
+  ]
 }
 
 test "reading the help costs no time" {
