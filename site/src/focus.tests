@@ -97,6 +97,15 @@ test "Tab closes the list and goes on to Start over, which Space then presses" {
   expect tab.is_visible("Start the week")
 }
 
+test "the valleys' button stays clicked when Shift+Tab closes its list, and through P, H and →" {
+  tab = open_at_one()
+  tab.click(css("#valleys"))
+  for key in ["shift+tab", "h", "right", "p", "p", "space"] { tab.press(key) }
+  wait(1s)
+  expect read(tab, "#rope") == "Rung today at 01:10"
+  expect tab.is_visible("Pause") and not is_open(tab, :list)
+}
+
 test "the bell rings as Space goes down, so holding it through midnight doesn't spend the next ring" {
   tab = open_at_one()
   for key in ["tab", "shift+tab"] { tab.press(key) }
