@@ -32,7 +32,11 @@ claim never uses game.pass_minute except [game.keep_time, game.step]
 claim never uses game.step except [Pacing, keyboard.press]
 
 view Page() {
-  <div class="page dark" on.keydown={_ = keyboard.press(event)} on.mousedown={focus.note_mousedown(event)}>
+  <div
+    class="page dark"
+    on.keydown={_ = keyboard.press(event)}
+    on.mousedown={focus.note_mousedown(event)}
+  >
     <Toolbar/>
     <main>
       <ValleyMap/>

@@ -48,7 +48,8 @@ pub fn resume_between_minutes(tab: BrowserTab) {
   wait(15ms)
 }
 
-// After either, this runs on to any minute that's under a day away, by choosing each frame's length.
+// After either, this runs on to any minute that's under a day away, by choosing each frame's
+// length.
 pub fn run_to(tab: BrowserTab, minute: Int) {
   var now = minute - (minute - minute_shown(tab)).floor_mod(1440)
   for length in [15, 12, 10, 6, 5, 4, 3, 2, 1] {
