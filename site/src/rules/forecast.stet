@@ -24,6 +24,12 @@ pub fn landings(current: Week, village: Int) -> List<Int> {
   claim if current.outcome != :undecided { result.is_empty() }
   claim every minute in result { current.now < minute <= 7 * 24 * 60 }
 
+  // A ring now is marked wherever it would arrive by then, even on the stroke of that midnight.
+  spec flight = current.valley.delay(current.valley.tower, current.valley.villages[village].place)
+  claim if current.can_ring() and flight is some(minutes) and current.now + minutes <= 7 * 24 * 60 {
+    result.has(current.now + minutes)
+  }
+
   if current.outcome != :undecided { return [] }
   valley = current.valley
   delay = valley.delay(valley.tower, valley.villages[village].place) else return []
