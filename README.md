@@ -24,7 +24,8 @@ Before a week and after it there's nothing to ring, and Space presses whichever 
 
 Opening the help or the list of valleys pauses the week, and no time passes by itself while either is
 open. Closing it, or choosing the valley that's being played, leaves the week paused until you resume,
-hurry or ring. Before a week and after it, opening one changes nothing.
+hurry or ring. Before a week and after it, opening one changes nothing. Both keep the keys to
+themselves while they're open.
 
 - The **map** shows the rings of sound, and how long yours takes to reach each village.
 - The **dial** shows each noon, when a ring would land, and where that would leave the noon tonight.
@@ -73,6 +74,9 @@ These are **proved**, for any valley and any play:
   every point of the solid lines and the dotted ones.
 - The outline that cuts off a ring on the map holds just the places that the ridge hides from that
   bell. A ridge that's exactly in line with the bell gets no outline, so the tests below cover those.
+- The landings that are worked out for the dial include none after Sunday's midnight, and none once
+  the week is over. They include each that a ring now would make by that midnight. Those of a ring
+  that's already on its way, and the diamonds themselves, are only tested.
 
 The **compiler checks** these of every handler and task, by the claims in site/src/app.stet:
 
@@ -98,6 +102,10 @@ These are **only tested**:
 - The words on the map's tags, and the hours on the chart and the dial, in the first valley.
 - The forecast and its dotted lines, saving a win, what each button and key does, and the other
   figures and pictures that the page shows. The pictures are read back at chosen pixels.
+- That pressing a button other than the bell or the tower never spends a ring. Space is compared with
+  Enter on every button that Tab reaches, and tried after clicks, taps and each way of closing the
+  help or the list.
+- That no time passes by itself while the help or the list of valleys is open.
 - The layout, at widths from 320 to 1380 pixels: that the map's labels and the days' logs don't overlap,
   and that a result's buttons don't appear where the week's were.
 
