@@ -3,7 +3,7 @@
 A game in a web page. Every village in a valley keeps its own noon, and each clock keeper nudges the
 hands on hearing another bell. You have one tower, and one ring a day. Bring all the noons within
 30 minutes of each other by Sunday night, allowing for the time that your sound takes to arrive.
-There are seven valleys, and the browser keeps your best result in each.
+There are a hundred valleys, and the browser keeps your best result in each.
 
 It's written in Stet, whose pages are experimental, and has only been tried in Chromium.
 
@@ -44,6 +44,46 @@ the forecast says that they won't hear it "until tomorrow", or on Sunday "in tim
 
 Start over and choosing another valley end the week at once, without asking. A week that's under way
 isn't kept after a reload.
+
+### The hundred valleys
+
+The first seven were drawn by hand, and the rest were found by a search. Each of those has three to
+seven villages and a ridge that hides some bell from some village. Every village hears the tower,
+directly or through others, and the hint names each that can't hear it directly. Par is 3 to 6 days,
+and never falls from valley 8 to valley 100. Silence doesn't win, and taking each day's lowest
+"Ring now" doesn't make par. The top of the page gives the valley's par, and your best once you've won.
+
+The list has the seven and **More valleys**, which opens a grid of all hundred and pauses the week as
+the list does. None is locked. In the grid, Tab, the arrows, Home and End move about, typing a number
+goes to that valley, and Enter or Space chooses it.
+
+Choosing a valley, or beginning another week in it, puts `?valley=42` in the address without adding to
+the history, and that address opens the valley. With no number, the page opens the first unwon valley,
+or Three Steeples if all are won. Anything but the digits of a number from 1 to 100 does the same, and
+says "There's no such valley" until you start the week or choose a valley.
+
+### Show me how
+
+After a lost week, or a win slower than par, **Show me how** plays a week that wins in par, marked
+"Watching". It starts at once and rings by itself, on the same quarter hours at any pace. You can
+pause, step and hurry it, but not ring. It ends with its ring times in the days' log, and **Your turn**.
+Start over or another valley ends it at once.
+
+These must always hold:
+
+- Every valley can be won in its par. Ringing at the times that were shown gives the same noons each
+  night, and three stars.
+- Watching never changes your stars, and saves nothing.
+- The first seven valleys play as they always have, and stars that are already saved are kept.
+
+### Reading the chart and the map
+
+**Close-up** fits the chart to yesterday and today, or to Monday alone. Its band is 30 minutes high and
+stands on the earliest noon, so the noons are close enough when they're all in it. The switch stays as
+it is from one week to the next, until a reload.
+
+A tag such as "55m later" is as large as the villages' names, and goes where it covers no label or
+other tag. If a village has no such place left, its older tags give way to its newest.
 
 ## The rules, and how they're kept
 
