@@ -43,10 +43,17 @@ button { touch-action: manipulation }
   padding: 10px 0;
 }
 
-h1 {
-  margin: 0 auto 0 0;
-  font-size: 1.9rem;
+.masthead {
+  display: flex;
+  flex: 1 0 auto;
+  align-items: center;
+  justify-content: space-between;
+  gap: 8px;
+  padding-right: 8px;
 }
+
+h1 { margin: 0; font-size: 1.9rem }
+#par { margin: 0; color: var(--mist) }
 
 main {
   display: grid;
@@ -95,7 +102,8 @@ main {
   .invitation { align-self: start; min-height: 16.5rem; margin: 0 }
 }
 
-@media (width < 540px) {
-  h1 { width: 100%; font-size: 1.5rem }
+@media (width < 700px) {
+  .masthead { width: 100% }
+  h1 { font-size: 1.5rem }
   .picker { margin-right: auto }
 }

@@ -26,8 +26,10 @@ fn Records.keep_best(edit self, valley: Str, days: Int) {
 
 live saved = storage.slot("records", Records {})
 
+pub fn best_in(level: Level) -> Int? { @saved.value.fewest_days.get(level.name) }
+
 pub fn stars_in(level: Level) -> Int {
-  days = @saved.value.fewest_days.get(level.name) else return 0
+  days = best_in(level) else return 0
   level.stars(days)
 }
 

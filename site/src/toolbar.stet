@@ -5,6 +5,7 @@ import ./chimes
 import ./game
 import ./help { Help }
 import ./picker { ValleyPicker }
+import ./records
 
 pub view Toolbar() {
   var shows_help = false
@@ -15,7 +16,13 @@ pub view Toolbar() {
   }
 
   <header>
-    <h1>"When Is Noon"</h1>
+    <div class="masthead">
+      <h1>"When Is Noon"</h1>
+      <p id="par">
+        "Par {game.level.par}"
+        if records.best_in(game.level) is some(days) { " · Best {days.with_noun("day", "days")}" }
+      </p>
+    </div>
     // The list has its own uses for Space and for letters, so the game mustn't hear them.
     <div
       class="picker"
