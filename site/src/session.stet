@@ -16,7 +16,7 @@ pub fn begin(level: Level) {
 
 pub fn ring() -> Bool {
   claim @play.week.goes_on_from(old @play.week)
-  claim result == old @play.week.can_ring() and not @play.week.can_ring()
+  claim result == old @play.can_ring() and not @play.can_ring()
 
   @play.ring()
 }

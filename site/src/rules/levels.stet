@@ -35,6 +35,22 @@ pub table hint(level: Level) -> Str {
   :seven_bells    => "Two villages are out of earshot, and no two noons agree. Use all you know."
 }
 
+// A quarter hour after the day has begun, since a player can't be ready on the stroke of midnight.
+pub type RingTime = Int where 0 < it < 24 * 60 and it % 15 == 0
+
+// The time of each day's ring, in a week that wins in par.
+pub fn Level.way(self) -> List<RingTime> {
+  match self {
+    :three_steeples => [585, 405, 225]
+    :long_meadow => [585, 555, 1005]
+    :three_dales => [705, 480, 735, 780]
+    :the_lee => [810, 990, 1005, 885]
+    :all_hours => [1290, 1260, 1215, 1050, 1095]
+    :night_bell => [915, 1170, 1305, 1350]
+    :seven_bells => [780, 570, 570, 600]
+  }
+}
+
 pub fn Level.valley(self) -> Valley {
   match self {
     :three_steeples => Valley {

@@ -2,31 +2,56 @@
 // put a Week into a Play, so the page can't skip ahead to one of those.
 import ./clock { minutes_per_day }
 import ./levels { Level }
-import ./week { Week }
+import ./week { Week, day_of }
 
-pub type Play { pub readonly level: Level, pub readonly week: Week }
+// A week that's watched rings by itself, to show the way through its valley.
+pub type Play { pub readonly level: Level, pub readonly week: Week, pub readonly is_watched: Bool }
   claim @week.valley == @level.valley()
-  claim every method { @week.goes_on_from(old @week) }
+  claim every method {
+    @week.goes_on_from(old @week) and @is_watched == old @is_watched
+  }
 
-pub fn Play.new(level: Level) -> Play {
-  claim result.level == level and result.week.now == 0 and result.week.peals.is_empty()
+  // Whatever is done to a watched week, its tower rings at no time but the way's.
+  claim if @is_watched {
+    every peal in @week.peals { peal.bell != :tower or is_on_the_way(@level, peal.rung_at) }
+  }
 
-  Play { level, week: Week(level.valley()) }
+fn is_on_the_way(level: Level, minute: Int) -> Bool {
+  level.way().get(day_of(minute)) is some(time) and time == minute % minutes_per_day
 }
+
+pub fn Play.new(level: Level, is_watched: Bool = false) -> Play {
+  claim result.level == level and result.week.now == 0 and result.week.peals.is_empty()
+  claim result.is_watched == is_watched
+
+  Play { level, week: Week(level.valley()), is_watched }
+}
+
+pub fn Play.can_ring(self) -> Bool { not @is_watched and @week.can_ring() }
 
 pub fn Play.ring(edit self) -> Bool {
   claim @level == old @level and @week.now == old @week.now and @week.noons == old @week.noons
-  claim result == old @week.can_ring() and not @week.can_ring()
+  claim if @is_watched {
+    not result and identical(self, old self)
+  } else {
+    result == old @week.can_ring() and not @week.can_ring()
+  }
 
-  @week.ring()
+  not @is_watched and @week.ring()
 }
 
 pub fn Play.tick(edit self) {
   claim @level == old @level
   claim @week.now == old @week.now + (if old @week.outcome == :undecided { 1 } else { 0 })
-  claim every peal in @week.peals[old @week.peals.size..] { peal.bell != :tower }
+  claim if not @is_watched {
+    every peal in @week.peals[old @week.peals.size..] { peal.bell != :tower }
+  }
+
+  // A watched week doesn't let the minute of a ring go by.
+  claim if @is_watched and is_on_the_way(@level, @week.now) { not @week.can_ring() }
 
   @week.tick()
+  if @is_watched and is_on_the_way(@level, @week.now) { _ = @week.ring() }
 }
 
 // How many days the win took, which is what the stars are counted from.
