@@ -1,7 +1,7 @@
 import test_tabs { css }
 import ./playing {
-  finish_day, open_game, play_days, read, run_to, start_between_minutes, start_week, visit_valley,
-  wait_until,
+  finish_day, finish_week, open_game, play_days, read, run_to, start_between_minutes, start_week,
+  visit_valley, wait_until,
 }
 
 with test_tabs
@@ -102,6 +102,23 @@ test "a win is rung in three times, by every village at once" with Speaker = Ear
   expect Speaker.pitches()[12..] == [alder, brook, cray, alder, brook, cray, alder, brook, cray]
   expect Speaker.strokes[12..].map(it => it.seconds_from_now.to_fixed(1)).join(" ")
     == "0.0 0.0 0.0 1.2 1.2 1.2 2.3 2.3 2.3"
+}
+
+test "a week that's watched sounds just as it does when it's played" with Speaker = Ear {} {
+  set_time_limit(4m)
+  tab = open_game()
+  start_week(tab)
+  finish_week(tab)
+  Speaker.strokes = []
+  tab.click("Show me how")
+  tab.press("space")
+  finish_week(tab)
+  watched = Speaker.strokes
+  Speaker.strokes = []
+  tab.click("Your turn")
+  start_week(tab)
+  play_days(tab, [585, 405, 225])
+  expect Speaker.strokes == watched and Speaker.pitches().count(it => it == tower) == 3
 }
 
 test "the tower sounds after the bells were unmuted in another tab" with Speaker = Ear {} {

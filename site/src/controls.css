@@ -19,6 +19,16 @@ dd {
   font-variant-numeric: lining-nums tabular-nums;
 }
 
+.watching { align-self: center }
+
+.watching dd {
+  padding: 2px 7px;
+  border-radius: 1em;
+  background: var(--gold);
+  color: #2b1d05;
+  font: bold 0.75rem / 1.4 var(--font-sans);
+}
+
 .rope {
   width: 100%;
   height: 3.6rem;

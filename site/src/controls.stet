@@ -11,16 +11,23 @@ pub view Readings() {
 
   <dl class="readings">
     <div><dt id="day">{day_names[@day]}</dt><dd id="time">{@time}</dd></div>
+    if game.is_watching {
+      <div class="watching"><dt class="sr-only">"This week"</dt><dd>"Watching"</dd></div>
+    }
     <div><dt>"Noons apart"</dt><dd id="spread">{duration(game.current.spread())}</dd></div>
   </dl>
 }
 
 pub view Rope() {
+  live day = day_of(game.current.now)
+
   // A disabled button would drop the focus, so this one only says that it is.
   <button id="rope" class="rope" aria-disabled={not game.can_ring} on.click={game.ring()}>
     <Icon name={icons.bell_ring}/>
-    if game.current.ring_on(day_of(game.current.now)) is some(time) {
+    if game.current.ring_on(@day) is some(time) {
       "Rung today at {clock_time(time)}"
+    } else if game.is_watching and game.level.way().get(@day) is some(time) {
+      "Will ring at {clock_time(time)}"
     } else {
       "Ring the bell"
     }

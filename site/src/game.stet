@@ -25,13 +25,15 @@ pub live level = session.play.level
 pub live current = session.play.week
 pub live is_over = session.play.week.outcome != :undecided
 pub live is_under_way = @pace != :waiting and not @is_over
-pub live can_ring = @is_under_way and @current.can_ring()
+pub live is_watching = session.play.is_watched
+pub live can_ring = @is_under_way and session.play.can_ring()
 pub live ahead = forecast.of(@current)
 
-pub fn visit(chosen: Level) {
+pub fn visit(chosen: Level, is_watched: Bool = false) {
   claim @level == chosen and @current.now == 0 and @current.peals.is_empty() and @pace == :waiting
+  claim @is_watching == is_watched
 
-  session.begin(chosen)
+  session.begin(chosen, is_watched)
   @pace = :waiting
   @festival_minutes = 0
 }
@@ -75,7 +77,10 @@ fn pass_minute() {
   // Reading `current` here would copy the week once a minute, and not just once a frame.
   rung_before = session.play.week.peals.size
   session.tick()
-  if session.play.week.outcome == :together { records.add_win(session.play) }
+  if session.play.week.outcome == :together and not session.play.is_watched {
+    records.add_win(session.play)
+  }
+
   for peal in session.play.week.peals[rung_before..] { chimes.strike(peal.bell) }
 
   // Hurrying ends at midnight, so that it never costs the next day's ring.

@@ -64,6 +64,12 @@ view Rules() {
       <b>"Aim by the dial."</b>
       " Its diamonds show when your sound would land. Ring when the hollow circles line up."
     </p>
+    <p>
+      <b>"Plan the week."</b>
+      " The best ring for tonight isn't always best for the week. After a lost week, or a win slower"
+      " than par, “Show me how” plays one that wins in par. It rings by itself, and you can pause, step"
+      " or hurry it. Watching earns no stars and saves nothing, so note its times and take your turn."
+    </p>
   </div>
 }
 

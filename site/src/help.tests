@@ -22,6 +22,18 @@ test "the help says what midnight does to a late ring" {
   ]
 }
 
+test "the help explains Show me how, and that tonight's best ring may not be the week's" {
+  tab = open_game()
+  tab.click("How to play")
+  for words in [
+    "The best ring for tonight isn't always best for the week.",
+    "“Show me how” plays one that wins in par.",
+    "Watching earns no stars and saves nothing",
+  ] {
+    expect tab.has_text(css("dialog"), words)
+  }
+}
+
 test "reading the help costs no time" {
   tab = open_game()
   start_week(tab)

@@ -25,6 +25,7 @@
   text-wrap: balance;
 }
 
+.result footer { justify-content: center }
 .result strong { font-size: 1.8rem }
 .result :global(.stars) { display: block; font-size: 2.4rem }
 

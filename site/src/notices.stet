@@ -3,11 +3,16 @@ import icons { Icon }
 import ./game
 import ./picker { Stars }
 import ./rules/week { close_enough }
-import ./words { duration }
+import ./words { clock_time, duration }
 
 fn start() {
   game.start_or_pause()
   Window.focus("rope")
+}
+
+fn show_how() {
+  game.visit(game.level, is_watched: true)
+  start()
 }
 
 pub view Invitation() {
@@ -28,13 +33,21 @@ pub view Result() {
   live days = game.current.nightly_spreads.size
 
   <section class="result" role="alert">
-    if game.current.outcome == :together {
+    if game.is_watching {
+      <p>
+        <strong>"That's how."</strong>
+        "Ringing at {game.level.way().map(clock_time).join(", ")} brought the noons within {@spread} of"
+        " each other in {@days} days."
+      </p>
+      <button class="primary" on.click={game.visit(game.level)}>"Your turn"</button>
+    } else if game.current.outcome == :together {
       <p>
         <strong>"The valley agrees. " <Stars count={game.level.stars(@days)}/></strong>
         "The noons came within {@spread} of each other in {@days} days. Par is {game.level.par}."
       </p>
       <footer class="row">
         <button on.click={game.visit(game.level)}>"Play again"</button>
+        if @days > game.level.par { <button on.click={show_how()}>"Show me how"</button> }
         if game.level.next() is some(next) {
           <button class="primary" on.click={game.visit(next)}>"Next valley"</button>
         }
@@ -44,7 +57,10 @@ pub view Result() {
         <strong>"Still arguing."</strong>
         "The week ended with the noons {@spread} apart, and they had to be within {close_enough}m."
       </p>
-      <button class="primary" on.click={game.visit(game.level)}>"Try again"</button>
+      <footer class="row">
+        <button on.click={show_how()}>"Show me how"</button>
+        <button class="primary" on.click={game.visit(game.level)}>"Try again"</button>
+      </footer>
     }
   </section>
 }

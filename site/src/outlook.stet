@@ -10,7 +10,7 @@ const full_bar = 1200.0
 pub view Outlook() {
   <div class="outlook">
     <p>
-      if not game.can_ring or not forecast.lands_after_midnight(game.current) {
+      if not game.current.can_ring() or not forecast.lands_after_midnight(game.current) {
         "How far apart they'll be at midnight"
       } else if day_of(game.current.now) == days_per_week - 1 {
         "Some won't hear a ring in time"

@@ -78,6 +78,11 @@ pub fn play_days(tab: BrowserTab, rings: [Int]) {
   }
 }
 
+// Hurries through the rest of a week, without ringing.
+pub fn finish_week(tab: BrowserTab) {
+  while not tab.is_visible(css(".result")) { finish_day(tab) }
+}
+
 // A canvas's color at a pixel, such as "#ffd76a".
 pub fn hex_at(tab: BrowserTab, canvas: Str, x: F64, y: F64) -> Text {
   color = tab.color_at(css(canvas), x, y)

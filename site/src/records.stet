@@ -34,7 +34,7 @@ pub fn stars_in(level: Level) -> Int {
 }
 
 pub fn add_win(won: Play) {
-  proved require won.week.outcome == :together
+  proved require won.week.outcome == :together and not won.is_watched
 
   (level, days) = (won.level, won.days_to_win())
   @saved.change(it => it.keep_best(level.name, days))

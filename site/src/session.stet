@@ -8,10 +8,11 @@ pub var play = first_play()
 
 fn first_play() -> Play { Play(records.first_unwon()) }
 
-pub fn begin(level: Level) {
+pub fn begin(level: Level, is_watched: Bool) {
   claim @play.level == level and @play.week.now == 0 and @play.week.peals.is_empty()
+  claim @play.is_watched == is_watched
 
-  @play = Play(level)
+  @play = Play(level, is_watched)
 }
 
 pub fn ring() -> Bool {
