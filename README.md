@@ -79,8 +79,9 @@ These must always hold:
 ### Reading the chart and the map
 
 **Close-up** fits the chart to yesterday and today, or to Monday alone. Its band is 30 minutes high and
-stands on the earliest noon, so the noons are close enough when they're all in it. The switch stays as
-it is from one week to the next, until a reload.
+stands on the earliest noon, so the noons are close enough when they're all in it. The dotted lines of a
+ring that would leave them further apart than silence may run off its edge. The switch stays as it is
+from one week to the next, until a reload.
 
 A tag such as "55m later" is as large as the villages' names, and goes where it covers no label or
 other tag. If a village has no such place left, its older tags give way to its newest.

@@ -6,13 +6,35 @@ section {
 
 header {
   display: flex;
-  align-items: baseline;
-  justify-content: space-between;
+  align-items: center;
+  gap: 14px;
 }
 
 h2 {
-  margin: 0;
+  margin: 0 auto 0 0;
   font-size: 1rem;
+}
+
+/* The switch is larger to press than it looks, and takes no height from the chart. */
+button {
+  display: flex;
+  flex: none;
+  align-items: center;
+  gap: 6px;
+  margin-block: -8px;
+  padding-block: 8px;
+  font-size: 0.85rem;
+}
+
+i {
+  width: 28px;
+  height: 16px;
+  border-radius: 8px;
+  background: radial-gradient(circle at 8px, var(--mist) 5.5px, var(--accent) 6.5px);
+}
+
+[aria-checked="true"] i {
+  background: radial-gradient(circle at 20px, var(--night) 5.5px, var(--gold) 6.5px);
 }
 
 p, .days {

@@ -8,16 +8,36 @@ import ./rules/week { day_of, days_per_week }
 import ./words { clock_time, day_names, duration }
 
 pub view Chart() {
+  var is_close_up = false
+
   <section class="panel drift" aria-label="The week's drift">
     <header>
       <h2>"When each village strikes noon"</h2>
       if game.current.can_ring() { <p>"Dotted: if you ring now"</p> }
+      // It's a button and not a checkbox, so that Space and Enter treat it as they do the others.
+      <button
+        class="plain"
+        role="switch"
+        aria-checked={@is_close_up}
+        on.click={@is_close_up = not @is_close_up}
+      >
+        <i></i>"Close-up"
+      </button>
     </header>
     <canvas
       id="chart"
+      key={@is_close_up}
       role="img"
-      aria-label="A line for each village's noon through the week"
-      on.mount={await keep_painted(element, pen => chart.paint(pen, game.current, game.ahead))}
+      aria-label={
+        if @is_close_up {
+          "A line for each village's noon yesterday and today, with a 30-minute band"
+        } else {
+          "A line for each village's noon through the week"
+        }
+      }
+      on.mount={
+        await keep_painted(element, pen => chart.paint(pen, game.current, game.ahead, @is_close_up))
+      }
     ></canvas>
     <ol class="days">
       for day in 0..days_per_week { <Day day={day}/> }

@@ -1,6 +1,7 @@
-import test_tabs { BrowserTab, css, wait }
+import test_tabs { BrowserTab, TestColor, css, wait }
 import ./playing {
-  finish_day, hex_at, open_game, play_days, read, start_week, wait_until, window_widths,
+  finish_day, hex_at, open_game, play_days, read, start_week, visit_valley, wait_until,
+  window_widths,
 }
 
 with test_tabs
@@ -32,6 +33,53 @@ test "the dotted lines show what a ring would do" {
   // Ringing now would leave Cray at 14:47. The edges of its dots are only nearly its color.
   colors = List.filled_by(8, step => color_at(tab, 1000 + step * 12, 887, top: 1200))
   expect colors.any(color => color.starts_with("#c") and color.ends_with("ff"))
+}
+
+// By the rules, the noons run from Fleet's at 11:27 to Bow's at 12:07 until Thursday's ring lands.
+// A ring at 06:00 would take some of them back to 09:20, which mustn't squash the picture.
+test "on Thursday in Seven Bells, Close-up has Bow above Fleet by more than the band is high" {
+  set_time_limit(4m)
+  tab = open_game()
+  visit_valley(tab, "Seven Bells")
+  start_week(tab)
+  play_days(tab, [780, 570, 570])
+  wait_until(tab, 360)
+  tab.click("Pause")
+  tab.click("Close-up")
+  expect read(tab, "#day, #spread") == "Thursday | 40m"
+
+  // This is 03:00 on the second of the two days.
+  frame = tab.bounding_box(css("#chart"))
+  x = 44.0 + (frame.width - 50.0) * 27.0 / 48.0
+  pixels =
+    List.filled_by(frame.height.to_int_clamped(0, 999), y => tab.color_at(css("#chart"), x, F64(y)))
+  bow = try pixels.find(TestColor { r: 94, g: 194, b: 255, a: 255 })
+  fleet = try pixels.find(TestColor { r: 232, g: 238, b: 247, a: 255 })
+  band_top = try pixels.find_where(it => it.a > 40 and it.g > it.r + 60 and it.g > it.b + 40)
+  expect fleet - bow >= 30
+  expect ((fleet - band_top) * 4 - (fleet - bow) * 3).abs() <= 6
+
+  tab.click("Resume")
+  play_days(tab, [600])
+  expect read(tab, "#spread, .result .stars") == "25m | ★★★"
+  expect read(tab, ".result button") == "Play again"
+}
+
+test "Close-up repaints a paused chart, and back again, and after a click on it Space still rings" {
+  tab = open_game()
+  start_week(tab)
+  play_days(tab, [480])
+  tab.click("Pause")
+  for is_on in [true, false] {
+    tab.click("Close-up")
+    wait(1s)
+    expect tab.attribute("Close-up", "aria-checked") == "{is_on}"
+    expect (color_at(tab, 480, 360) == "#ffd76a") == not is_on
+  }
+
+  tab.press("space")
+  expect read(tab, "#rope") == "Rung today at 00:00"
+  expect tab.attribute("Close-up", "aria-checked") == "false"
 }
 
 test "each day's ring and spread are logged under the chart" {

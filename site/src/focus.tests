@@ -5,7 +5,7 @@ import ./playing { Popup, is_open, open_at_one, press_beside, read, start_week, 
 with test_tabs
 
 // The buttons that Tab stops at during a week.
-const stops = 8
+const stops = 9
 const any_stop = "button:not([tabindex='-1'])"
 
 // Clicks a button, and then goes on from it by Tab or Shift+Tab.

@@ -87,3 +87,18 @@ test "the chart's axis and the dial's face are labeled with the right hours" {
     expect (foot_of(hour) - xy(x, y)).length() < 5.0
   }
 }
+
+test "a close-up names its two days and its band, and labels its own hours" {
+  set_time_limit(4m)
+  tab = ring_at(480)
+  run_to(tab, 1439)
+  tab.click("Close-up")
+  run_to(tab, 1440 + 599)
+  Lettering.captions = []
+  run_to(tab, 1440 + 600)
+
+  // Monday's lines run from 10:33 to 17:00, and a ring now would keep them between those.
+  axis = Lettering.captions.filter(it => it.text.has(':')).sorted_by(it => it.foot.y)
+  expect axis.map(it => it.text).join(" ") == "17:30 16:00 14:30 13:00 11:30 10:00"
+  expect foot_of("Monday").x < foot_of("Tuesday").x < foot_of("30m").x
+}

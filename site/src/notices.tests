@@ -89,11 +89,11 @@ test "one tap too many on the step button doesn't dismiss a win" {
 }
 
 // Where the game's buttons are on the page, at each width.
-fn buttons_by_width(tab: BrowserTab) -> List<List<BoundingBox>> {
+fn buttons_by_width(tab: BrowserTab, selector: Str) -> List<List<BoundingBox>> {
   window_widths.map(width => {
     tab.resize(width, 650)
     top = tab.bounding_box(css(".page")).y
-    tab.bounding_boxes(css("main button:enabled")).map(it => BoundingBox { ..it, y: it.y - top })
+    tab.bounding_boxes(css(selector)).map(it => BoundingBox { ..it, y: it.y - top })
   })
 }
 
@@ -105,11 +105,11 @@ test "however a week ends, no new button appears where the player may still be p
   tab.visit("/")
   tab.set_frame_rate(4)
   start_week(tab)
-  before = buttons_by_width(tab)
+  before = buttons_by_width(tab, "main button:enabled")
   if is_won { play_days(tab, [585, 405, 225]) }
   while not tab.is_visible(css(".result")) { finish_day(tab) }
 
-  for i, buttons in buttons_by_width(tab) {
+  for i, buttons in buttons_by_width(tab, "main button:enabled:not([role=switch])") {
     is_clear = buttons.all(button => not before[i].any(it => it.overlaps(button)))
     expect (window_widths[i], is_clear) == (window_widths[i], true)
   }

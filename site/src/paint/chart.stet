@@ -1,10 +1,10 @@
 // Each village's noon through the week, with later noons higher up.
 import browser
-import ../rules/clock { minutes_per_day }
+import ../rules/clock { half_day, minutes_per_day }
 import ../rules/drift { Mark }
 import ../rules/forecast { Forecast }
-import ../rules/week { Week, days_per_week, minutes_per_week }
-import ../words { clock_time }
+import ../rules/week { Week, days_per_week }
+import ../words { clock_time, day_names, duration }
 import ./colors { gold, mist, village_color }
 import ./shapes { Pen, begin_picture, box, caption, disc, faded, line }
 import ./spot { Spot, xy }
@@ -14,24 +14,41 @@ const left = 44.0
 const right = 6.0
 const padding = 8.0
 
-data Axes { width: F64, height: F64, low: Int, high: Int }
+const band_color = "#7df0a8"
+
+// The hours on the axis are a whole number of `step`s apart.
+data Axes { width: F64, height: F64, first_day: Int, last_day: Int, low: Int, high: Int, step: Int }
+
+fn Axes.start(self) -> Int { @first_day * minutes_per_day }
+
+fn Axes.end(self) -> Int { (@last_day + 1) * minutes_per_day }
 
 fn Axes.at(self, minute: Int, noon: Int) -> Spot {
-  across = F64(minute) / F64(minutes_per_week)
+  across = F64(minute - @start()) / F64(@end() - @start())
   down = F64(@high - noon) / F64(@high - @low)
   xy(left + across * (@width - left - right), padding + down * (@height - 2.0 * padding))
 }
 
-fn Axes.plot(self, marks: [Mark]) -> List<Spot> { marks.map(mark => @at(mark.minute, mark.noon)) }
+fn Axes.plot(self, marks: [Mark]) -> List<Spot> {
+  drift.since(marks, @start()).map(mark => @at(mark.minute, mark.noon))
+}
 
-pub fn paint(pen: Pen, shown: Week, ahead: Forecast) {
+pub fn paint(pen: Pen, shown: Week, ahead: Forecast, is_close_up: Bool) {
   tonight = ahead.rung else ahead.silent
-  (low, high) = drift.extent(shown, tonight)
+  ((first_day, last_day), (low, high), step) = if is_close_up {
+    // Making room for a ring that would scatter the noons would squash the finish again.
+    closer = if tonight.spread() <= ahead.silent.spread() { tonight } else { ahead.silent }
+    (drift.close_up_days(shown), drift.close_up_extent(shown, closer), drift.close_up_step)
+  } else {
+    ((0, days_per_week - 1), drift.extent(shown, tonight), drift.axis_step)
+  }
+
   (width, height) = (F64(pen.canvas.client_width), F64(pen.canvas.client_height))
-  axes = Axes { width, height, low, high }
+  axes = Axes { width, height, first_day, last_day, low, high, step }
   begin_picture(pen, width)
   paint_grid(pen, axes)
-  for peal in shown.peals.filter(it => it.bell == :tower) {
+  if is_close_up { paint_close_up_guides(pen, axes, shown) }
+  for peal in shown.peals.filter(it => it.bell == :tower and it.rung_at >= axes.start()) {
     line(pen, [axes.at(peal.rung_at, low), axes.at(peal.rung_at, high)], faded(gold, 0.4), 1.0)
     disc(pen, axes.at(peal.rung_at, low), 3.5, gold)
   }
@@ -45,17 +62,30 @@ pub fn paint(pen: Pen, shown: Week, ahead: Forecast) {
 }
 
 fn paint_grid(pen: Pen, axes: Axes) {
-  for day in 0..days_per_week by 2 {
+  for day in axes.first_day..=axes.last_day {
+    if day % 2 == 1 { continue }
     corner = axes.at(day * minutes_per_day, axes.high)
     size = axes.at((day + 1) * minutes_per_day, axes.low) - corner
     box(pen, corner, size.x, size.y, "#ffffff08")
   }
 
   // There are never more than seven hours on the axis, so that they don't crowd.
-  gap = (axes.high - axes.low).ceil_div(6 * 120) * 120
+  gap = (axes.high - axes.low).ceil_div(6 * axes.step) * axes.step
   for row in 0..=(axes.high - axes.low) / gap {
     noon = axes.low + row * gap
-    line(pen, [axes.at(0, noon), axes.at(minutes_per_week, noon)], "#ffffff12", 1.0)
-    caption(pen, clock_time(noon), axes.at(0, noon) - xy(26.0, 0.0), mist, 11.0)
+    line(pen, [axes.at(axes.start(), noon), axes.at(axes.end(), noon)], "#ffffff12", 1.0)
+    caption(pen, clock_time(noon), axes.at(axes.start(), noon) - xy(26.0, 0.0), mist, 11.0)
+  }
+}
+
+// The band, and the names of the days, since the log below no longer lines up with them.
+fn paint_close_up_guides(pen: Pen, axes: Axes, shown: Week) {
+  (bottom, top) = drift.band(shown)
+  corner = axes.at(axes.start(), top)
+  size = axes.at(axes.end(), bottom) - corner
+  box(pen, corner, size.x, size.y, faded(band_color, 0.25))
+  caption(pen, duration(top - bottom), corner + xy(size.x - 26.0, size.y / 2.0), band_color, 11.0)
+  for day in axes.first_day..=axes.last_day {
+    caption(pen, day_names[day], axes.at(day * minutes_per_day + half_day, axes.high), mist, 11.0)
   }
 }

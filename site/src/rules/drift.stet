@@ -4,14 +4,15 @@
 // times run on past 24:00 and below 00:00. They're worked back from the present, so that noons that
 // are close now are drawn close, whichever way round the clock they came.
 import ./clock { TimeOfDay, minutes_per_day }
-import ./week { Nudge, Week, leads_to }
+import ./week { Nudge, Week, close_enough, day_of, leads_to }
 
 part proofs/drift
 
 // Room for the largest nudge, so that the axis seldom has to move as the forecast does.
 const headroom = 180
 const margin = 20
-const axis_step = 120
+pub const axis_step = 120
+pub const close_up_step = 30
 
 pub data Mark { minute: Int, noon: Int }
 
@@ -76,6 +77,57 @@ pub fn extent(current: Week, later: Week) -> (Int, Int) {
   }
 
   (low.floor_div(axis_step) * axis_step, high.ceil_div(axis_step) * axis_step)
+}
+
+// The first day of a close-up and its last. A week that's over ends on the last day that was
+// played.
+pub fn close_up_days(current: Week) -> (Int, Int) {
+  today = day_of(current.now) - (if current.outcome == :undecided { 0 } else { 1 })
+  (max(today - 1, 0), today)
+}
+
+// The part of a line from this minute on.
+pub fn since(marks: [Mark], minute: Int) -> List<Mark> {
+  claim every mark in marks { mark.minute < minute or result.has(mark) }
+  claim every mark in result { mark.minute >= minute }
+
+  later = marks.filter(mark => mark.minute >= minute)
+  before = marks.last_where(mark => mark.minute < minute) else return later
+  [Mark { minute, noon: before.noon }] + later
+}
+
+// The bottom and the top of the band that a close-up is judged by. It stands on the earliest noon.
+pub fn band(current: Week) -> (Int, Int) {
+  claim result.1 - result.0 == 30
+  claim (clock.span_of(current.noons).length <= 30) == every village in 0..current.noons.size {
+    result.0 <= present_noon(current, village) <= result.1
+  }
+
+  start = clock.span_of(current.noons).start
+  (start, start + close_enough)
+}
+
+// The earliest and the latest noon that a close-up makes room for.
+pub fn close_up_extent(current: Week, later: Week) -> (Int, Int) {
+  require later.noons.size == current.noons.size
+  spec first_minute = close_up_days(current).0 * minutes_per_day
+  claim result.0 < band(current).0 and band(current).1 < result.1
+  claim every village in 0..current.noons.size {
+    every mark in since(past(current, village), first_minute) { result.0 < mark.noon < result.1 }
+  }
+
+  claim every village in 0..current.noons.size {
+    every mark in future(current, later, village) { result.0 < mark.noon < result.1 }
+  }
+
+  from = close_up_days(current).0 * minutes_per_day
+  var low = band(current).0 - margin, high = band(current).1 + margin
+  for village in 0..current.noons.size {
+    (low, high) = widened(low, high, since(past(current, village), from))
+    (low, high) = widened(low, high, future(current, later, village))
+  }
+
+  (low.floor_div(close_up_step) * close_up_step, high.ceil_div(close_up_step) * close_up_step)
 }
 
 fn widened(low: Int, high: Int, marks: [Mark]) -> (Int, Int) {

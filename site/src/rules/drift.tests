@@ -41,3 +41,19 @@ test "the forecast stays on the chart when two rings would land in one day" {
   (low, high) = extent(played, played.tonight())
   expect future(played, played.tonight(), 2).all(mark => low < mark.noon < high)
 }
+
+test "a close-up spans yesterday and today, and a week that's over keeps its last two days" {
+  var played = Week(Level.three_steeples.valley())
+  for (minute, days) in [
+    (0, (0, 0)), (1439, (0, 0)), (1440, (0, 1)), (2880, (1, 2)), (10079, (5, 6)), (10080, (5, 6)),
+  ] {
+    week.run_until(edit played, minute)
+    expect close_up_days(played) == days
+  }
+}
+
+test "a line that's cut starts at the height that it had then" {
+  marks = [(0, 700), (50, 700), (50, 650), (90, 650)].map(((minute, noon)) => Mark { minute, noon })
+  expect on_the_clock(since(marks, 60)) == [(60, 650), (90, 650)]
+  expect since(marks, 0) == marks
+}
