@@ -1,17 +1,19 @@
 // The words that are painted on the canvases.
-import test_tabs { BrowserTab }
+import test_tabs { BrowserTab, css, wait }
 import ./paint/shapes { Lettering, Pen }
 import ./paint/spot { Spot, xy }
-import ./playing { open_game, run_to, start_between_minutes }
+import ./playing { open_game, run_to, start_between_minutes, start_week, wait_until }
 
 with test_tabs, Lettering = Reader {}
 
-data Caption { text: Text, foot: Spot }
+data Caption { text: Text, foot: Spot, font: Text }
 
 shared type Reader { captions: List<Caption> = [] }
 
 Reader is Lettering {
-  fn write(edit self, _pen: Pen, text: Str, foot: Spot) { @captions.push(Caption { text, foot }) }
+  fn write(edit self, _pen: Pen, text: Str, font: Str, foot: Spot) {
+    @captions.push(Caption { text, foot, font })
+  }
 }
 
 // Each tag since the last time of asking, after the village of Three Steeples that it's beside.
@@ -69,6 +71,28 @@ test "a keeper who needn't move has a tag too, and a second tag doesn't cover th
 
 fn foot_of(text: Str) -> Spot {
   (Lettering.captions.last_where(it => it.text == text) else panic("not painted")).foot
+}
+
+test "a tag's letters are as large as the villages' names, on a phone and on a laptop" {
+  set_time_limit(120s)
+  tab = open_game()
+  start_week(tab)
+  wait_until(tab, 480)
+  tab.click("Ring the bell")
+  wait_until(tab, 570)
+  tab.click("Pause")
+  for width in [320, 360, 390, 430, 600, 640, 900, 1280] {
+    Lettering.captions = []
+    tab.resize(width, 800)
+    wait(1s)
+
+    // A font reads as in "700 15px Helvetica", and a name's label is 1.65 of its letters high.
+    font = (try Lettering.captions.last_where(it => it.text == "1h 07m earlier")).font
+    units = try font.words().list()[1].replace("px", "").to_float()
+    tag = units * tab.bounding_box(css(".map")).width / 1000.0
+    name = tab.bounding_box(css(".village", showing: "Alder")).height / 1.65
+    expect (width, (tag - name).abs() < 0.1 and tag > 7.5) == (width, true)
+  }
 }
 
 test "the chart's axis and the dial's face are labeled with the right hours" {

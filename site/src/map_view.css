@@ -14,6 +14,7 @@ canvas {
   height: 100%;
 }
 
+/* paint/labels.stet follows these sizes, to letter the tags alike and keep them clear. */
 .label {
   position: absolute;
   translate: -50% -50%;

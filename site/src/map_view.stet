@@ -4,6 +4,7 @@ import ./easel { keep_painted }
 import ./game
 import ./paint/colors { village_color }
 import ./paint/festival
+import ./paint/labels
 import ./paint/life
 import ./paint/shapes { Pen, fit_to_screen }
 import ./paint/scenery
@@ -23,7 +24,7 @@ pub view ValleyMap() {
     <Signposts/>
     <Tower/>
     for i, village in game.current.valley.villages key i {
-      <Label class="village" spot={spot_of(village.place) + xy(0.0, 42.0)}>
+      <Label class="village" spot={labels.name_spot(village.place)}>
         <b style.color={village_color(i)}>{village.name}</b>
         <span>" noon"</span>
         " {clock_time(game.current.noons[i])}"
@@ -51,7 +52,7 @@ view Signposts() {
 
   for village in @valley.villages key village.name {
     minutes = @valley.delay(@valley.tower, village.place) else continue
-    <Label class="delay" spot={spot_of(@valley.tower) * 0.55 + spot_of(village.place) * 0.45}>
+    <Label class="delay" spot={labels.delay_spot(@valley.tower, village.place)}>
       {duration(minutes)}
     </Label>
   }

@@ -4,13 +4,11 @@ import math { tau }
 import ../rules/land { Point, Ridge, longest_flight, sound_speed }
 import ../rules/valley { Peal }
 import ../rules/week { Nudge, Week }
-import ../words
 import ./colors { bell_color, ink }
+import ./labels
 import ./shapes { Pen, arc, box, caption, faded, trace_path }
-import ./spot { Spot, spot_of, xy }
-
-// How many minutes a nudge stays on show.
-const nudge_minutes = 110
+import ./spot { spot_of, xy }
+import ./tags { Tag }
 
 pub fn paint(pen: Pen, shown: Week) {
   for peal in shown.peals {
@@ -18,11 +16,10 @@ pub fn paint(pen: Pen, shown: Week) {
     if 0 < age <= longest_flight { paint_ring(pen, peal, age, shown.valley.ridges) }
   }
 
-  for i, village in shown.valley.villages {
-    recent = shown.nudges.filter(it => it.village == i and shown.now - it.heard_at < nudge_minutes)
-    for row, nudge in recent.reversed() {
-      paint_nudge(pen, nudge, spot_of(village.place), shown.now - nudge.heard_at, row)
-    }
+  for nudge in tags.recent_nudges(shown) { paint_flash(pen, shown, nudge) }
+  size = labels.name_size(F64(pen.canvas.client_width))
+  for tag in tags.lay_out(shown, size).sorted_by(it => it.nudge.village) {
+    paint_tag(pen, shown, tag, size)
   }
 }
 
@@ -54,16 +51,23 @@ fn leave_out_shadow(pen: Pen, bell: Point, ridge: Ridge) {
   pen.clip(:evenodd)
 }
 
-fn paint_nudge(pen: Pen, nudge: Nudge, place: Spot, age: Int, row: Int) {
-  (color, progress) = (bell_color(nudge.bell), F64(age) / F64(nudge_minutes))
-  flash = faded(color, 1.0 - progress * 3.0)
-  arc(pen, place - xy(0.0, 17.0), 21.0 + progress * 50.0, 0.0, tau, flash, 4.0)
+// How far a nudge is through its time on show, from 0 to 1.
+fn progress_of(shown: Week, nudge: Nudge) -> F64 {
+  F64(shown.now - nudge.heard_at) / F64(tags.minutes_shown)
+}
 
-  // The tag goes on the side of the steeple that has room for it.
-  side = if place.x > F64(land.width) - 170.0 { -1.0 } else { 1.0 }
-  middle = place + xy(side * 88.0, -24.0 - F64(row) * 25.0 - progress * 8.0)
+fn paint_flash(pen: Pen, shown: Week, nudge: Nudge) {
+  (place, progress) =
+    (spot_of(shown.valley.villages[nudge.village].place), progress_of(shown, nudge))
+  flash = faded(bell_color(nudge.bell), 1.0 - progress * 3.0)
+  arc(pen, place - xy(0.0, 17.0), 21.0 + progress * 50.0, 0.0, tau, flash, 4.0)
+}
+
+fn paint_tag(pen: Pen, shown: Week, tag: Tag, letter_size: F64) {
+  progress = progress_of(shown, tag.nudge)
+  (middle, size) = (tag.area.middle - xy(0.0, progress * tags.rise), tag.area.size)
   pen.global_alpha = min(1.0, (1.0 - progress) * 4.0)
-  box(pen, middle - xy(60.0, 11.0), 120.0, 22.0, color, rounding: 11.0)
-  caption(pen, words.shift(nudge.shift()), middle, ink, 15.0, is_bold: true)
+  box(pen, middle - size * 0.5, size.x, size.y, bell_color(tag.nudge.bell), rounding: size.y / 2.0)
+  caption(pen, tag.text, middle, ink, letter_size, is_bold: true)
   pen.global_alpha = 1
 }

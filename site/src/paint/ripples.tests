@@ -1,6 +1,7 @@
 import test_tabs { BrowserTab }
 import ../playing { color_on, open_game, run_to, start_between_minutes, visit_valley }
 import ../rules/levels { Level }
+import ./spot { Spot }
 
 const ring_time = 480
 

@@ -101,19 +101,22 @@ pub fn glow(pen: Pen, center: Spot, radius: F64, color: Str, opacity: F64) {
 }
 
 pub fn caption(pen: Pen, text: Str, middle: Spot, color: Str, size: F64, is_bold: Bool = false) {
-  pen.font = "{if is_bold { 700 } else { 400 }} {size}px Helvetica, Arial, sans-serif"
+  font = "{if is_bold { 700 } else { 400 }} {size}px Helvetica, Arial, sans-serif"
   pen.text_align = :center
   pen.fill_style = color
-  Lettering.write(pen, text, middle + xy(0.0, size * 0.35))
+  Lettering.write(pen, text, font, middle + xy(0.0, size * 0.35))
 }
 
 // This is a port so that a test can read what's painted. `foot` is the middle of the baseline.
 pub port Lettering {
-  write(pen: Pen, text: Str, foot: Spot)
+  write(pen: Pen, text: Str, font: Str, foot: Spot)
 }
 
 pub data CanvasText {}
 
 pub CanvasText is Lettering {
-  fn write(self, pen: Pen, text: Str, foot: Spot) { pen.fill_text(text, foot.x, foot.y) }
+  fn write(self, pen: Pen, text: Str, font: Str, foot: Spot) {
+    pen.font = font
+    pen.fill_text(text, foot.x, foot.y)
+  }
 }

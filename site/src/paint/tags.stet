@@ -1,0 +1,72 @@
+// Finds a place beside its village for each tag, such as "55m later".
+import ../rules/land
+import ../rules/valley { Valley }
+import ../rules/week { Nudge, Week }
+import ../words
+import ./labels
+import ./spot { Area, Spot, spot_of, xy }
+
+// How many minutes a nudge stays on show, and how far its tag rises in that time.
+pub const minutes_shown = 110
+pub const rise = 8.0
+
+// A tag that's any further above its village could be taken for another's.
+const tallest_stack = 100.0
+
+pub data Tag { nudge: Nudge, text: Text, area: Area }
+
+pub fn recent_nudges(shown: Week) -> List<Nudge> {
+  shown.nudges.filter(it => shown.now - it.heard_at < minutes_shown)
+}
+
+// `size` is the height of the letters. Every village's newest tag is placed before any older one.
+pub fn lay_out(shown: Week, size: F64) -> List<Tag> {
+  recent = recent_nudges(shown).reversed()
+  var ranked = List<(Int, Nudge)>()
+  for i, nudge in recent {
+    ranked.push((recent[..i].count(it => it.village == nudge.village), nudge))
+  }
+
+  var taken = fixtures(shown.valley, size), tags = List<Tag>()
+  for (rank, nudge) in ranked.sorted_by(it => it.0) {
+    text = words.shift(nudge.shift())
+    places = places_round(spot_of(shown.valley.villages[nudge.village].place), text, size)
+    area =
+      places.min_by(it => it.overlap_with(taken).ordered_bits()) else panic("no room for a tag")
+    if rank > 0 and area.overlap_with(taken) > 0.0 { continue }
+    taken.push(area)
+    tags.push(Tag { nudge, text, area })
+  }
+
+  tags
+}
+
+// What a tag should leave in sight: the labels, the steeples and the tower.
+pub fn fixtures(layout: Valley, size: F64) -> List<Area> {
+  bells = layout.villages.map(it => it.place) + [layout.tower]
+  labels.areas(layout, size)
+    + bells.map(it => Area { middle: spot_of(it) - xy(0.0, 22.0), size: xy(44.0, 84.0) })
+}
+
+// The places round a village that are wholly on the map, from the best to the worst.
+pub fn places_round(home: Spot, text: Str, size: F64) -> List<Area> {
+  (width, height) = (size * (F64(text.size) / 2.0 + 1.0), size * 22.0 / 15.0)
+  var places = List<Area>()
+  for side in if home.x > F64(land.width) - 170.0 { [-1.0, 1.0] } else { [1.0, -1.0] } {
+    var above = 0.0
+    while above <= tallest_stack {
+      middle = home + xy(side * (28.0 + width / 2.0), -24.0 - above)
+      places.push(Area { middle, size: xy(width, height) })
+      above += height + 3.0
+    }
+  }
+
+  // In a crowd, there may still be room over the spire or under the name.
+  edge = width / 2.0 + rise + 1.0
+  x = home.x.clamp(edge, F64(land.width) - edge)
+  for down in [-66.0 - height / 2.0, 44.0 + size * 0.825 + height / 2.0 + rise] {
+    places.push(Area { middle: xy(x, home.y + down), size: xy(width, height) })
+  }
+
+  places.filter(it => it.is_on_map(margin: rise))
+}
