@@ -1,4 +1,5 @@
 // The week that's being played, and how fast its time passes.
+import ./address
 import ./chimes
 import ./paint/festival
 import ./records
@@ -36,6 +37,7 @@ pub fn visit(chosen: Level, is_watched: Bool = false) {
   session.begin(chosen, is_watched)
   @pace = :waiting
   @festival_minutes = 0
+  address.show(chosen)
 }
 
 pub fn start_or_pause() {

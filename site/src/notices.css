@@ -12,6 +12,7 @@
 }
 
 .invitation p { flex: 1 1 13rem }
+.invitation .lost { flex-basis: 100%; color: #ff9f8f; font-weight: bold }
 
 /* The words take all the room that the week's buttons had, so that a late tap lands on nothing. */
 .result {

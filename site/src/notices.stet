@@ -1,5 +1,6 @@
 // What the player is told before a week, and after it.
 import icons { Icon }
+import ./address
 import ./game
 import ./picker { Stars }
 import ./rules/week { close_enough }
@@ -17,6 +18,7 @@ fn show_how() {
 
 pub view Invitation() {
   <section class="invitation" aria-label="The aim">
+    if address.names_no_valley { <p class="lost" role="alert">"There's no such valley"</p> }
     <p>
       <strong>"Every village keeps its own noon."</strong>
       " You get one ring a day. Bring the noons within {close_enough} minutes of each other by Sunday night."

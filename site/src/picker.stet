@@ -1,5 +1,6 @@
 // The list of valleys.
 import widgets/menus
+import ./address
 import ./game
 import ./keyboard
 import ./records
@@ -12,17 +13,22 @@ fn offer_to_game(event: KeyEvent) {
   event.stop_propagation()
 }
 
+// Choosing the valley that's being played keeps its week.
+fn choose(level: Level) {
+  if level == game.level { address.show(level) } else { game.visit(level) }
+}
+
 pub view ValleyPicker() {
   <menus.Select id="valleys" popup_label="Valleys" on.keydown={offer_to_game(event)}>
-    view label() { "{Int(game.level) + 1}. {game.level.title}" }
+    view label() { "{game.level.number()}. {game.level.title}" }
     <KeepPaused/>
     for level in Level.all {
       <menus.Option
         selected={level == game.level}
-        on.click={if level != game.level { game.visit(level) }}
+        on.click={choose(level)}
       >
         <Stars count={records.stars_in(level)}/>
-        "{Int(level) + 1}. {level.title}"
+        "{level.number()}. {level.title}"
       </menus.Option>
     }
   </menus.Select>

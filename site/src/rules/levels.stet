@@ -13,6 +13,16 @@ pub table Level  | title: Str        | par: Int {
   seven_bells    | "Seven Bells"     | 4
 }
 
+pub fn Level.number(self) -> Int { Int(self) + 1 }
+
+// The valley whose number these digits are.
+pub fn numbered(digits: Str) -> Level? {
+  claim if result is some(level) { digits.parse_digits(10) == level.number() }
+  claim (result is none) == not (digits.parse_digits(10) is some(n) and 1 <= n <= Level.all.size)
+
+  Level.all.get(try digits.parse_digits(10) - 1)
+}
+
 pub fn Level.next(self) -> Level? { Level.all.get(Int(self) + 1) }
 
 // The stars for a win that took this many days.
