@@ -3,12 +3,17 @@ import browser
 import math { tau }
 import ./colors { cream, gold, ink }
 import ./shapes { Pen, box, disc, glow, line, oval, polygon, wedge }
-import ./spot { Spot, dial_angle, polar, xy }
+import ./spot { Area, Spot, dial_angle, polar, xy }
 
 // Where the cottages stand round a steeple, from the back to the front.
 const cottages = [
   xy(-29.0, 0.0), xy(33.0, 2.0), xy(-49.0, 13.0), xy(51.0, 17.0), xy(-26.0, 21.0), xy(27.0, 22.0),
 ]
+
+// What a village and the tower cover, with the ground that they stand on.
+pub fn village_area(place: Spot) -> Area { Area { middle: place + xy(2.0, -14.5), size: xy(136.0, 99.0) } }
+
+pub fn tower_area(place: Spot) -> Area { Area { middle: place - xy(0.0, 16.5), size: xy(80.0, 109.0) } }
 
 pub fn paint_village(pen: Pen, place: Spot, color: Str) {
   oval(pen, place + xy(2.0, 14.0), 68.0, 21.0, "#dccfa2e0")

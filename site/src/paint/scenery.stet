@@ -5,7 +5,7 @@ import random { Rng }
 import ../rules/land { Ridge }
 import ../rules/valley { Valley }
 import ./shapes { Pen, begin_picture, box, disc, glow, oval, polygon }
-import ./spot { Spot, polar, spot_of, xy }
+import ./spot { Area, Spot, polar, spot_of, xy }
 
 const width = F64(land.width)
 const height = F64(land.height)
@@ -16,14 +16,33 @@ const leaf_colors: List<Text> = ["#5f9450", "#73a455", "#4f8650", "#8fae4f"]
 type Kind = peak(tallness: F64) | pine | oak | sheep
 data Prop { kind: Kind, foot: Spot }
 
-pub fn paint(pen: Pen, valley: Valley) {
+data Terrain { homes: List<Spot>, peaks: List<Prop>, lake: Spot, rng: Rng }
+
+fn terrain_of(valley: Valley) -> Terrain {
   var rng = random.new(u64(valley.tower.x + valley.tower.y))
   homes = valley.villages.map(village => spot_of(village.place)) + [spot_of(valley.tower)]
-  var props = List<Prop>()
-  for ridge in valley.ridges { props.append(peaks_along(ridge, edit rng)) }
-  heights = props.map(peak => peak.foot)
-  lake = loneliest_spot(homes + heights, edit rng)
-  props.append(woods_and_flocks(homes + [lake], heights, edit rng))
+  var peaks = List<Prop>()
+  for ridge in valley.ridges { peaks.append(peaks_along(ridge, edit rng)) }
+  lake = loneliest_spot(homes + peaks.map(peak => peak.foot), edit rng)
+  Terrain { homes, peaks, lake, rng }
+}
+
+// What the mountains and the lake cover once they're painted, where nothing should be built.
+pub fn rough_ground(valley: Valley) -> (List<Area>, Area) {
+  terrain = terrain_of(valley)
+  mountains = terrain.peaks.filter_map(peak => {
+    :peak(tallness) = peak.kind else return none
+    Area { middle: peak.foot - xy(0.0, 0.43) * tallness, size: xy(1.44, 1.14) * tallness }
+  })
+
+  (mountains, Area { middle: terrain.lake, size: xy(150.0, 82.0) })
+}
+
+pub fn paint(pen: Pen, valley: Valley) {
+  terrain = terrain_of(valley)
+  (homes, lake, heights) = (terrain.homes, terrain.lake, terrain.peaks.map(peak => peak.foot))
+  var rng = copy terrain.rng
+  props = terrain.peaks + woods_and_flocks(homes + [lake], heights, edit rng)
 
   begin_picture(pen, width)
   paint_meadow(pen, edit rng)
