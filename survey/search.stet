@@ -1,7 +1,7 @@
 // Finds how soon a valley can be won by ringing on quarter hours, and a way to do it.
 import random
+import /site/src/rules/atlas { RingTime }
 import /site/src/rules/clock { TimeOfDay, minutes_per_day }
-import /site/src/rules/levels { RingTime }
 import /site/src/rules/valley { Valley }
 import /site/src/rules/week { close_enough, days_per_week }
 import ./model { Earshot, Night }

@@ -2,6 +2,8 @@
 //
 // It's all in whole numbers, so that no rounding can favor one direction.
 
+import json { Json }
+
 part proofs/land
 
 pub const width = 1000
@@ -16,9 +18,11 @@ pub const longest_flight = 287
 pub type Across = Int where 0 <= it <= width
 pub type Down = Int where 0 <= it <= height
 pub data Point { x: Across, y: Down }
+pub Point is Json
 
 // A straight piece of high ground.
 pub data Ridge { from: Point, to: Point }
+pub Ridge is Json
 
 pub fn squared_distance(a: Point, b: Point) -> Int {
   claim 0 <= result <= width * width + height * height

@@ -1,4 +1,5 @@
 // The valleys that can be played, from the easiest to the hardest.
+import ./atlas { RingTime }
 import ./land { Across, Down, Point, Ridge }
 import ./valley { Valley, Village }
 
@@ -44,9 +45,6 @@ pub table hint(level: Level) -> Str {
   :night_bell     => "Gather them close, and then ring so late that only the near two hear it by midnight."
   :seven_bells    => "Two villages are out of earshot, and no two noons agree. Use all you know."
 }
-
-// A quarter hour after the day has begun, since a player can't be ready on the stroke of midnight.
-pub type RingTime = Int where 0 < it < 24 * 60 and it % 15 == 0
 
 // The time of each day's ring, in a week that wins in par.
 pub fn Level.way(self) -> List<RingTime> {

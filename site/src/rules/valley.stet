@@ -1,10 +1,13 @@
 // A valley's bells, and who hears which of them when.
+import json { Json }
 import ./clock { Loudness, TimeOfDay }
 import ./land { Point, Ridge }
 
 pub data Village { name: Text, place: Point, first_noon: TimeOfDay }
+pub Village is Json
 
 pub data Valley { tower: Point, villages: List<Village>, ridges: List<Ridge> }
+pub Valley is Json
 
 // The player's bell, or that of the village with this index.
 pub type Bell = tower | village(Int)

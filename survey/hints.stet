@@ -1,0 +1,50 @@
+// Writes a valley's hint: one thing about its map, and one about a way through it.
+import /site/src/rules/atlas { RingTime }
+import /site/src/rules/clock
+import /site/src/rules/valley { Valley, Village }
+import /site/src/words { clock_time, day_names, duration }
+import ./model { Earshot, Night }
+import ./search
+
+// Giving up less than this for a night isn't worth telling of.
+const least_sacrifice = 30
+
+pub fn write(layout: Valley, way: [RingTime]) -> Text {
+  "{about_the_map(layout)} {about_the_way(layout, way)}"
+}
+
+pub fn out_of_earshot(layout: Valley) -> List<Village> {
+  layout.villages.filter(it => not layout.carries(layout.tower, it.place))
+}
+
+fn about_the_map(layout: Valley) -> Text {
+  hidden = out_of_earshot(layout).map(it => it.name)
+  if hidden.size > 0 { return "{hidden.join(" and ")} can't hear you." }
+  lonely = layout.villages.filter(
+    it => not layout.villages.any(other => layout.carries(other.place, it.place))
+  )
+  if lonely is [village] { return "{village.name} hears no bell but yours." }
+  delays =
+    layout.villages.filter_map(it => (try layout.delay(layout.tower, it.place), it.name)).sorted()
+  ((soonest, near), (latest, far)) = (delays[0], delays[delays.size - 1])
+  "{far} hears you {duration(latest - soonest)} after {near}."
+}
+
+fn about_the_way(layout: Valley, way: [RingTime]) -> Text {
+  earshot = Earshot(layout)
+  var night = Night(layout), sacrifices = List<(Int, Int)>()
+  for day, time in way {
+    lowest = search.rings_every(15).map(ring => (copy night).next(earshot, ring).spread()).min()
+      else panic("no rings")
+    night = night.next(earshot, time)
+    sacrifices.push((night.spread() - lowest, day))
+  }
+
+  (minutes, day) = sacrifices.max() else panic("no way")
+  if minutes >= least_sacrifice {
+    return "One way to par passes up {day_names[day]}'s lowest “Ring now” by {duration(minutes)}."
+  }
+
+  span = clock.span_of(night.noons)
+  "One way to par gathers the noons near {clock_time((span.start + span.length / 2 + 15) / 30 * 30)}."
+}

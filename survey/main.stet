@@ -1,0 +1,85 @@
+// Prints an entry for each valley after the seventh, at the par that levels.stet gives it.
+// README.md says how to run it.
+import json
+import parallel
+import random { Rng }
+import /site/src/rules/atlas { Entry, RingTime }
+import /site/src/rules/clock { time_of_day }
+import /site/src/rules/land { Point }
+import /site/src/rules/levels { Level }
+import /site/src/rules/valley { Valley }
+import ./hints
+import ./maps
+import ./names
+import ./search { quickest_wins, rings_every }
+
+// The widest tries every week of three days, and the narrow ones only save it work.
+const search_widths = [30, 400, 10_000]
+const noons_per_map = 60
+
+fn main() {
+  lines = parallel.map(
+    Level.all[7..],
+    level => json.encode(find(level.number(), level.par, search_widths)),
+  )
+  for line in lines { Console.print(line) }
+}
+
+// The sizes take turns, and every third valley has a village or two that can't hear the tower.
+fn find(number: Int, par: Int, widths: [Int]) -> Entry {
+  var rng = random.new(number)
+  loop {
+    var layout = maps.draw(edit rng, [7, 4, 6, 3, 5][number % 5]) else continue
+    hidden = hints.out_of_earshot(layout).size
+    if hidden > 2 or (hidden > 0) != (number % 3 == 0) or not reaches_everyone(layout) { continue }
+    for i in 0..layout.villages.size { layout.villages[i].name = names.pick(edit rng, i) }
+    for _ in 0..noons_per_map {
+      scatter_noons(edit layout, edit rng)
+      way = planned_way(layout, par, widths) else continue
+      return Entry { hint: hints.write(layout, way), way, valley: layout }
+    }
+  }
+}
+
+fn reaches_everyone(layout: Valley) -> Bool {
+  var reached: List<Point> = [layout.tower]
+  for _ in layout.villages {
+    reached = maps.bells(layout)
+      .filter(place => reached.any(it => it == place or layout.carries(it, place)))
+  }
+
+  reached.size == layout.villages.size + 1
+}
+
+fn scatter_noons(edit layout: Valley, edit rng: Rng) {
+  (middle, reach) = (rng.between(54, 90), rng.between(18, 72))
+  for edit village in layout.villages {
+    village.first_noon = time_of_day((middle + rng.between(-reach, reach)) * 10)
+  }
+}
+
+// A way that wins in par, if the search finds none quicker, and if it takes planning.
+fn planned_way(layout: Valley, par: Int, widths: [Int]) -> List<RingTime>? {
+  if clock.span_of(layout.villages.map(it => it.first_noon)).length < 240 { return none }
+  if quickest_wins(layout, [none], 1).size > 0 { return none }
+
+  // Nor does the lowest "Ring now" make par for a player who aims more finely, or may stay silent.
+  choices = rings_every(15) + [none]
+  for greedy in [
+    rings_every(15),
+    rings_every(15)[1..].list(),
+    choices,
+    rings_every(5),
+    rings_every(1),
+  ] {
+    if quickest_wins(layout, greedy, 1, days: par).size > 0 { return none }
+  }
+
+  var wins = List<search.Rings>()
+  for width in widths {
+    wins = quickest_wins(layout, choices, width, days: par)
+    if (try wins.first()).size < par { return none }
+  }
+
+  search.steadiest(layout, wins)
+}
