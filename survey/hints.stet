@@ -1,8 +1,9 @@
 // Writes a valley's hint: one thing about its map, and one about a way through it.
 import /site/src/rules/atlas { RingTime }
 import /site/src/rules/clock
-import /site/src/rules/valley { Valley, Village }
+import /site/src/rules/valley { Valley }
 import /site/src/words { clock_time, day_names, duration }
+import ./maps
 import ./model { Earshot, Night }
 import ./search
 
@@ -13,12 +14,8 @@ pub fn write(layout: Valley, way: [RingTime]) -> Text {
   "{about_the_map(layout)} {about_the_way(layout, way)}"
 }
 
-pub fn out_of_earshot(layout: Valley) -> List<Village> {
-  layout.villages.filter(it => not layout.carries(layout.tower, it.place))
-}
-
 fn about_the_map(layout: Valley) -> Text {
-  hidden = out_of_earshot(layout).map(it => it.name)
+  hidden = maps.out_of_earshot(layout).map(it => it.name)
   if hidden.size > 0 { return "{hidden.join(" and ")} can't hear you." }
   lonely = layout.villages.filter(
     it => not layout.villages.any(other => layout.carries(other.place, it.place))

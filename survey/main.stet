@@ -15,11 +15,11 @@ import ./search { quickest_wins, rings_every }
 
 // The widest tries every week of three days, and the narrow ones only save it work.
 const search_widths = [30, 400, 10_000]
-const noons_per_map = 60
+const noons_per_map = 300
 
 fn main() {
   lines = parallel.map(
-    Level.all[7..],
+    Level.all[levels.drawn_by_hand..],
     level => json.encode(find(level.number(), level.par, search_widths)),
   )
   for line in lines { Console.print(line) }
@@ -27,11 +27,14 @@ fn main() {
 
 // The sizes take turns, and every third valley has a village or two that can't hear the tower.
 fn find(number: Int, par: Int, widths: [Int]) -> Entry {
+  (size, hides) = ([7, 4, 6, 3, 5][number % 5], number % 3 == 0)
   var rng = random.new(number)
   loop {
-    var layout = maps.draw(edit rng, [7, 4, 6, 3, 5][number % 5]) else continue
-    hidden = hints.out_of_earshot(layout).size
-    if hidden > 2 or (hidden > 0) != (number % 3 == 0) or not reaches_everyone(layout) { continue }
+    var layout = maps.draw(edit rng, size, most_hidden: if hides { 2 } else { 0 }) else continue
+    if (hides and maps.out_of_earshot(layout).is_empty()) or not reaches_everyone(layout) {
+      continue
+    }
+
     for i in 0..layout.villages.size { layout.villages[i].name = names.pick(edit rng, i) }
     for _ in 0..noons_per_map {
       scatter_noons(edit layout, edit rng)

@@ -14,10 +14,11 @@ const longest_name = "Eightsby"
 const longest_tag = "1h 07m earlier"
 const letter_sizes = [labels.least_size, labels.name_size(600.0), labels.greatest_size]
 
-// The villages come from west to east, with no names or noons of their own yet.
-pub fn draw(edit rng: Rng, size: Int) -> Valley? {
+// The villages come from west to east, with no names or noons of their own yet. Up to
+// `most_hidden` of them can't hear the tower.
+pub fn draw(edit rng: Rng, size: Int, most_hidden: Int) -> Valley? {
   var ranges = List<List<Ridge>>()
-  for _ in 0..rng.between(if size > 3 { 2 } else { 1 }, if size > 4 { 4 } else { 3 }) {
+  for _ in 0..rng.between(1, 4) {
     ranges.push(try draw_range(edit rng, ranges.flat_map(it => it)))
   }
 
@@ -25,12 +26,20 @@ pub fn draw(edit rng: Rng, size: Int) -> Valley? {
   var layout = Valley { tower, villages: [], ridges: ranges.flat_map(it => it) }
   mountains = scenery.rough_ground(layout).0
   if buildings.tower_area(spot_of(tower)).overlap_with(mountains) > 0.0 { return none }
-  for _ in 0..1500 {
+  for attempt in 1..6000 {
     if layout.villages.size == size { break }
+
+    // One badly placed village can leave no room for the rest.
+    if attempt % 300 == 0 and layout.villages.size > 0 {
+      _ = layout.villages.remove(rng.below(layout.villages.size))
+    }
+
     place = try point_at(xy(F64(rng.between(110, 890)), F64(rng.between(100, 490))))
     if not is_good_site(layout, mountains, place) { continue }
     layout.villages.push(Village { name: longest_name, place, first_noon: 0 })
-    if not letter_sizes.all(it => are_labels_clear(layout, it)) { _ = layout.villages.pop() }
+    fits = out_of_earshot(layout).size <= most_hidden
+      and letter_sizes.all(it => are_labels_clear(layout, it) and has_room_for_tags(layout, it))
+    if not fits { _ = layout.villages.pop() }
   }
 
   layout.villages.sort_by(it => it.place.x)
@@ -38,7 +47,6 @@ pub fn draw(edit rng: Rng, size: Int) -> Valley? {
     and fills_the_map(layout)
     and ranges.all(range => hides_a_bell(layout, range))
     and is_lake_clear(layout)
-    and letter_sizes.all(it => has_room_for_tags(layout, it))
   if is_good { layout } else { none }
 }
 
@@ -86,6 +94,10 @@ fn gap(a: Ridge, b: Ridge) -> F64 {
 }
 
 pub fn bells(layout: Valley) -> List<Point> { layout.villages.map(it => it.place) + [layout.tower] }
+
+pub fn out_of_earshot(layout: Valley) -> List<Village> {
+  layout.villages.filter(it => not layout.carries(layout.tower, it.place))
+}
 
 fn is_good_site(layout: Valley, mountains: [Area], place: Point) -> Bool {
   area = buildings.village_area(spot_of(place))

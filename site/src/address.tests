@@ -49,3 +49,13 @@ test "choosing the valley that's being played puts it in the address, and keeps 
   expect tab.address() == "/?valley=1" and read(tab, "#time") == "01:00"
   expect tab.is_focused(css("#valleys"))
 }
+
+test "with no number, the page opens Three Steeples once all hundred are won" {
+  wins = Level.all.map(it => "\"{it.name}\":7")
+  tab = open_tab("/")
+  for (count, opened) in [(99, "100. High Noon"), (100, "1. Three Steeples")] {
+    tab.store(:local, "records", "\{\"fewest_days\":\{{wins[..count].join(",")}}}")
+    tab.reload()
+    expect read(tab, "#valleys") == opened
+  }
+}

@@ -62,7 +62,9 @@ test "on Thursday in Seven Bells, Close-up has Bow above Fleet by more than the 
   tab.click("Resume")
   play_days(tab, [600])
   expect read(tab, "#spread, .result .stars") == "25m | ★★★"
-  expect read(tab, ".result button") == "Play again"
+  expect read(tab, ".result button") == "Play again | Next valley"
+  tab.click("Next valley")
+  expect read(tab, "#valleys") == "8. Over the Hill" and tab.address() == "/?valley=8"
 }
 
 test "Close-up repaints a paused chart, and back again, and after a click on it Space still rings" {

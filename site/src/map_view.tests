@@ -101,11 +101,8 @@ test "Dunstan's name doesn't cover Clement's noon on a phone" {
   expect not clement.overlaps(tab.bounding_box(css(".village", showing: "Dunstan")))
 }
 
-test "every label is whole and clear of the others, in every valley and at every width" {
-  set_time_limit(120s)
-  tab = open_game()
-  visit_valley(tab, Level.all[each(0..Level.all.size)].title)
-  for width in window_widths {
+fn check_labels(tab: BrowserTab, widths: [Int]) {
+  for width in widths {
     tab.resize(width, 800)
     (map, labels) = (tab.bounding_box(css(".map")), tab.bounding_boxes(css(".village, .delay")))
     for i, label in labels {
@@ -115,4 +112,18 @@ test "every label is whole and clear of the others, in every valley and at every
       expect (width, i, is_whole, is_clear) == (width, i, true, true)
     }
   }
+}
+
+test "every label is whole and clear of the others, in the first seven valleys at every width" {
+  set_time_limit(120s)
+  tab = open_game()
+  visit_valley(tab, Level.all[each(0..7)].title)
+  check_labels(tab, window_widths)
+}
+
+// Labels cover the most of the map at the narrowest width, and at the first that has the word
+// "noon".
+test "every label is whole and clear of the others, in each later valley where it's most crowded" {
+  set_time_limit(120s)
+  check_labels(open_game("/?valley={each(8..=100)}"), [1280, 616, 320])
 }

@@ -23,10 +23,7 @@ pub view ValleyPicker() {
     view label() { "{game.level.number()}. {game.level.title}" }
     <KeepPaused/>
     for level in Level.all {
-      <menus.Option
-        selected={level == game.level}
-        on.click={choose(level)}
-      >
+      <menus.Option selected={level == game.level} on.click={choose(level)}>
         <Stars count={records.stars_in(level)}/>
         "{level.number()}. {level.title}"
       </menus.Option>

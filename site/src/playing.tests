@@ -2,8 +2,8 @@
 import test_tabs { BrowserTab, TestColor, css, open_tab, wait }
 
 // A page with few frames is quick to play through.
-pub fn open_game() -> BrowserTab {
-  tab = open_tab("/")
+pub fn open_game(address: Str = "/") -> BrowserTab {
+  tab = open_tab(address)
   tab.set_frame_rate(4)
   tab
 }
@@ -12,8 +12,9 @@ pub fn start_week(tab: BrowserTab) { tab.click("Start the week") }
 
 pub fn read(tab: BrowserTab, selector: Str) -> Text { tab.texts(css(selector)).join(" | ") }
 
-pub fn minute_shown(tab: BrowserTab) -> Int {
-  time = read(tab, "#time")
+pub fn minute_shown(tab: BrowserTab) -> Int { minute_of(read(tab, "#time")) }
+
+pub fn minute_of(time: Str) -> Int {
   (time[..2].to_int() else panic("no hour")) * 60 + (time[3..].to_int() else panic("no minute"))
 }
 

@@ -1,7 +1,8 @@
 // "Show me how", from the page.
-import test_tabs { BrowserTab, css, wait }
+import test_tabs { BrowserTab, css, open_tab, wait }
 import ./playing {
-  finish_day, finish_week, open_game, play_days, read, start_week, visit_valley, wait_until,
+  finish_day, finish_week, minute_of, open_game, play_days, read, start_week, visit_valley,
+  wait_until,
 }
 
 with test_tabs
@@ -104,4 +105,27 @@ test "a watched week can be paused, and Start over or another valley ends it at 
   wait_until(tab, 600)
   tab.click("Ring the bell")
   expect read(tab, ".rung") == "10:00"
+}
+
+test "valley 100 is the same in two browsers, and copying its way there earns three stars" {
+  set_time_limit(8m)
+  other = open_tab("/?valley=100", browser: "other")
+  at_first = read(other, "#valleys, #par, .label, .hint")
+  scenery = other.color_at(css("#scenery"), 300.0, 200.0)
+  other.close()
+
+  tab = open_game("/?valley=100")
+  expect read(tab, "#par, #valleys") == "Par 6 | 100. High Noon"
+  expect read(tab, "#valleys, #par, .label, .hint") == at_first
+  expect tab.color_at(css("#scenery"), 300.0, 200.0) == scenery
+  start_week(tab)
+  finish_week(tab)
+  tab.click("Show me how")
+  finish_week(tab)
+  (times, shown) = (tab.texts(css(".rung")), read(tab, ".days li, .village"))
+  tab.click("Your turn")
+  start_week(tab)
+  play_days(tab, times.map(minute_of))
+  expect read(tab, ".days li, .village") == shown
+  expect read(tab, ".result .stars, .result button") == "★★★ | Play again"
 }

@@ -11,9 +11,13 @@ const cottages = [
 ]
 
 // What a village and the tower cover, with the ground that they stand on.
-pub fn village_area(place: Spot) -> Area { Area { middle: place + xy(2.0, -14.5), size: xy(136.0, 99.0) } }
+pub fn village_area(place: Spot) -> Area {
+  Area { middle: place + xy(2.0, -14.5), size: xy(136.0, 99.0) }
+}
 
-pub fn tower_area(place: Spot) -> Area { Area { middle: place - xy(0.0, 16.5), size: xy(80.0, 109.0) } }
+pub fn tower_area(place: Spot) -> Area {
+  Area { middle: place - xy(0.0, 16.5), size: xy(80.0, 109.0) }
+}
 
 pub fn paint_village(pen: Pen, place: Spot, color: Str) {
   oval(pen, place + xy(2.0, 14.0), 68.0, 21.0, "#dccfa2e0")

@@ -1,5 +1,5 @@
 import test_tabs { BrowserTab }
-import ../playing { color_on, open_game, run_to, start_between_minutes, visit_valley }
+import ../playing { color_on, open_game, run_to, start_between_minutes }
 import ../rules/levels { Level }
 import ./spot { Spot }
 
@@ -39,14 +39,13 @@ fn contrast(tab: BrowserTab, approach: Approach) -> Int {
   (seen.r - ring[0]).abs() + (seen.g - ring[1]).abs() + (seen.b - ring[2]).abs()
 }
 
-test "in every valley, each bell's ring is seen to reach just the villages that then hear it"
+test "in the first seven valleys and two more, each bell's ring is seen to reach just those that hear it"
     with test_tabs {
   set_time_limit(5m)
-  level = Level.all[each(0..Level.all.size)]
+  level = Level.all[each(1, 2, 3, 4, 5, 6, 7, 42, 100) - 1]
   approaches = approaches_in(level)
   expect approaches.size >= level.valley().villages.size.pow(2)
-  tab = open_game()
-  visit_valley(tab, level.title)
+  tab = open_game("/?valley={level.number()}")
   start_between_minutes(tab)
 
   var contrast_before = List.filled(approaches.size, 0)

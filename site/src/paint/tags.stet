@@ -19,23 +19,29 @@ pub fn recent_nudges(shown: Week) -> List<Nudge> {
   shown.nudges.filter(it => shown.now - it.heard_at < minutes_shown)
 }
 
-// `size` is the height of the letters. Every village's newest tag is placed before any older one.
+// A tag that has yet to be placed. `newer` counts its village's later nudges.
+data Wish { nudge: Nudge, text: Text, newer: Int, places: List<Area> }
+
+// `size` is the height of the letters. Every village's newest tag is placed before any older one,
+// and the village with the least room goes first.
 pub fn lay_out(shown: Week, size: F64) -> List<Tag> {
-  recent = recent_nudges(shown).reversed()
-  var ranked = List<(Int, Nudge)>()
+  recent = recent_nudges(shown)
+  var wishes = List<Wish>()
   for i, nudge in recent {
-    ranked.push((recent[..i].count(it => it.village == nudge.village), nudge))
+    text = words.shift(nudge.shift())
+    newer = recent[i + 1..].count(it => it.village == nudge.village)
+    places = places_round(spot_of(shown.valley.villages[nudge.village].place), text, size)
+    wishes.push(Wish { nudge, text, newer, places })
   }
 
   var taken = fixtures(shown.valley, size), tags = List<Tag>()
-  for (rank, nudge) in ranked.sorted_by(it => it.0) {
-    text = words.shift(nudge.shift())
-    places = places_round(spot_of(shown.valley.villages[nudge.village].place), text, size)
-    area =
-      places.min_by(it => it.overlap_with(taken).ordered_bits()) else panic("no room for a tag")
-    if rank > 0 and area.overlap_with(taken) > 0.0 { continue }
+  wishes.sort_by(wish => (wish.newer, wish.places.count(it => it.overlap_with(taken) == 0.0)))
+  for wish in wishes {
+    area = wish.places.min_by(it => it.overlap_with(taken).ordered_bits())
+      else panic("no room for a tag")
+    if wish.newer > 0 and area.overlap_with(taken) > 0.0 { continue }
     taken.push(area)
-    tags.push(Tag { nudge, text, area })
+    tags.push(Tag { nudge: wish.nudge, text: wish.text, area })
   }
 
   tags

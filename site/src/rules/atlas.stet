@@ -1,4 +1,4 @@
-// The valleys that were found by a search.
+// The valleys that were found by the search in survey/, which writes atlas.jsonl.
 import json { Json }
 import ./valley { Valley }
 
@@ -7,3 +7,8 @@ pub type RingTime = Int where 0 < it < 24 * 60 and it % 15 == 0
 
 pub data Entry { hint: Text, way: List<RingTime>, valley: Valley }
 pub Entry is Json
+
+const text: Str = embed "atlas.jsonl"
+
+// The build reads these, so the page has nothing to parse or to search for.
+pub const entries = text.lines().map(line => json.decode<Entry>(line))

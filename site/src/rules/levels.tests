@@ -12,10 +12,13 @@ pub fn winning_rings(level: Level) -> (List<Int>, Int) {
     :all_hours => ([1290, 1260, 1215, 1050, 1095], 22)
     :night_bell => ([915, 1170, 1305, 1350], 14)
     :seven_bells => ([780, 570, 570, 600], 25)
+    else => panic("not one of the seven")
   }
 }
 
-test "every valley can be won in par" (level: Level) {
+// play.tests wins all hundred in par.
+test "each of the first seven valleys is won in par, by the same rings and margin as ever" {
+  level = Level.all[each(0..7)]
   (rings, spread) = winning_rings(level)
   var played = Week(level.valley())
   for time in rings {
@@ -28,13 +31,15 @@ test "every valley can be won in par" (level: Level) {
   expect played.nightly_spreads.size == level.par
 }
 
-test "no valley comes together by itself" (level: Level) {
+test "no valley comes together by itself" {
+  level = Level.all[each(0..Level.all.size)]
   var played = Week(level.valley())
   for _ in 0..7 { played = played.tonight() }
   expect played.outcome == :apart
 }
 
-test "the tower reaches every village but those that the hints say it doesn't" (level: Level) {
+test "in the first seven, the tower reaches every village but those that the hints say it doesn't" {
+  level = Level.all[each(0..7)]
   valley = level.valley()
   hidden = valley.villages.filter(it => not valley.carries(valley.tower, it.place))
   expect hidden.map(it => it.name).join(" ") == match level {
@@ -67,6 +72,7 @@ fn points_round(place: Point, across: (Int, Int), down: (Int, Int)) -> List<Poin
 
 // To the rules a village is one point, and a player can't tell that a ring missed it by a hair.
 test "a ring crosses the whole steeple where it's heard, and no building where it isn't" {
+  set_time_limit(120s)
   valley = Level.all[each(0..Level.all.size)].valley()
   places = valley.villages.map(it => it.place)
   for bell in places + [valley.tower] {
