@@ -2,6 +2,7 @@
 import widgets/menus
 import ./address
 import ./game
+import ./grid { ValleyGrid }
 import ./keyboard
 import ./records
 import ./rules/levels { Level }
@@ -19,20 +20,37 @@ fn choose(level: Level) {
 }
 
 pub view ValleyPicker() {
+  var shows_grid = false
+
   <menus.Select id="valleys" popup_label="Valleys" on.keydown={offer_to_game(event)}>
     view label() { "{game.level.number()}. {game.level.title}" }
     <KeepPaused/>
-    for level in Level.all {
+    for level in Level.all[..levels.drawn_by_hand] {
       <menus.Option selected={level == game.level} on.click={choose(level)}>
         <Stars count={records.stars_in(level)}/>
         "{level.number()}. {level.title}"
       </menus.Option>
     }
+    <menus.Option
+      selected={game.level.number() > levels.drawn_by_hand}
+      on.click={@shows_grid = true}
+    >
+      "More valleys"
+    </menus.Option>
   </menus.Select>
+  if @shows_grid {
+    <ValleyGrid
+      on.choose={
+        @shows_grid = false
+        choose(value)
+      }
+      on.close={@shows_grid = false}
+    />
+  }
 }
 
 // The list says nothing when it opens, but its contents are only drawn while it's open.
-view KeepPaused() {
+pub view KeepPaused() {
   task pause {
     // The list stays open if a screen reader moves the focus to a control that resumes the week.
     restart on game.pace

@@ -119,6 +119,11 @@ pub fn tab_back_to(tab: BrowserTab, selector: Str) {
   while not tab.is_focused(css(selector)) { tab.press("shift+tab") }
 }
 
+pub fn open_grid(tab: BrowserTab) {
+  tab.click(css("#valleys"))
+  tab.click("More valleys")
+}
+
 pub fn visit_valley(tab: BrowserTab, title: Str) {
   tab.click(css("#valleys"))
   tab.click(css("[role=option]", showing: title))

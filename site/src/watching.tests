@@ -1,8 +1,8 @@
 // "Show me how", from the page.
 import test_tabs { BrowserTab, css, open_tab, wait }
 import ./playing {
-  finish_day, finish_week, minute_of, open_game, play_days, read, start_week, visit_valley,
-  wait_until,
+  finish_day, finish_week, minute_of, open_game, open_grid, play_days, read, start_week,
+  visit_valley, wait_until,
 }
 
 with test_tabs
@@ -16,9 +16,17 @@ fn win_on_thursday() -> BrowserTab {
   tab
 }
 
+fn total_stars(tab: BrowserTab) -> Text {
+  open_grid(tab)
+  total = read(tab, "#total")
+  tab.press("escape")
+  total
+}
+
 test "after a lost week the way is shown, and it earns nothing until it's copied" {
   set_time_limit(4m)
   tab = open_game()
+  expect read(tab, "#par") == "Par 3"
   start_week(tab)
   finish_week(tab)
   expect read(tab, "#spread") == "3h 17m" and not tab.is_visible("Watching")
@@ -30,6 +38,7 @@ test "after a lost week the way is shown, and it earns nothing until it's copied
   expect read(tab, ".result p")
     == "That's how. Ringing at 09:45, 06:45, 03:45 brought the noons within 15m of each other in 3 days."
   expect read(tab, ".result button") == "Your turn" and tab.stored_keys(:local) == []
+  expect total_stars(tab) == "0 of 300"
 
   shown = read(tab, ".days li, .village")
   tab.click("Your turn")
@@ -38,6 +47,7 @@ test "after a lost week the way is shown, and it earns nothing until it's copied
   play_days(tab, [585, 405, 225])
   expect read(tab, ".days li, .village") == shown and read(tab, ".result .stars") == "★★★"
   expect read(tab, ".result button") == "Play again | Next valley"
+  expect total_stars(tab) == "3 of 300"
 }
 
 test "watching a win in par doesn't better a slower one of the player's" {
