@@ -1,6 +1,7 @@
 import test_tabs { BoundingBox, BrowserTab, css, open_blank_tab, wait }
 import ./playing {
-  finish_day, open_game, play_days, read, start_week, visit_valley, wait_until, window_widths,
+  finish_day, finish_week, open_game, play_days, read, start_week, visit_valley, wait_until,
+  window_widths,
 }
 
 with test_tabs
@@ -97,17 +98,30 @@ fn buttons_by_width(tab: BrowserTab, selector: Str) -> List<List<BoundingBox>> {
   })
 }
 
+type Ending = in_par | slow | lost | watched
+
 test "however a week ends, no new button appears where the player may still be pressing" {
   set_time_limit(4m)
-  (is_won, has_touch_screen) = each((true, true), (false, true), (false, false))
+  (ending, has_touch_screen) = each(
+    (Ending.in_par, true),
+    (Ending.slow, true),
+    (Ending.lost, true),
+    (Ending.lost, false),
+    (Ending.watched, true),
+  )
   tab = open_blank_tab()
   if has_touch_screen { tab.add_touch_screen() }
   tab.visit("/")
   tab.set_frame_rate(4)
   start_week(tab)
   before = buttons_by_width(tab, "main button:enabled")
-  if is_won { play_days(tab, [585, 405, 225]) }
-  while not tab.is_visible(css(".result")) { finish_day(tab) }
+  if ending == :slow { finish_day(tab) }
+  if ending is :in_par | :slow { play_days(tab, [585, 405, 225]) }
+  finish_week(tab)
+  if ending == :watched {
+    tab.click("Show me how")
+    finish_week(tab)
+  }
 
   for i, buttons in buttons_by_width(tab, "main button:enabled:not([role=switch])") {
     is_clear = buttons.all(button => not before[i].any(it => it.overlaps(button)))
