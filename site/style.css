@@ -105,5 +105,9 @@ main {
 @media (width < 700px) {
   .masthead { width: 100% }
   h1 { font-size: 1.5rem }
-  .picker { margin-right: auto }
+
+  /* A long title is cut short, and doesn't push the tools onto another row. */
+  .picker { flex: 1 1 0; min-width: 0 }
+  #valleys { max-width: 100% }
+  #valleys span { overflow: hidden; text-overflow: ellipsis; white-space: nowrap }
 }

@@ -23,7 +23,7 @@ pub view ValleyPicker() {
   var shows_grid = false
 
   <menus.Select id="valleys" popup_label="Valleys" on.keydown={offer_to_game(event)}>
-    view label() { "{game.level.number()}. {game.level.title}" }
+    view label() { <span>"{game.level.number()}. {game.level.title}"</span> }
     <KeepPaused/>
     for level in Level.all[..levels.drawn_by_hand] {
       <menus.Option selected={level == game.level} on.click={choose(level)}>

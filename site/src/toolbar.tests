@@ -1,5 +1,6 @@
-import test_tabs { css }
+import test_tabs { css, open_blank_tab }
 import ./playing { open_game, read, start_week, visit_valley, wait_until, window_widths }
+import ./rules/levels { Level }
 
 with test_tabs
 
@@ -29,4 +30,16 @@ test "a first win doesn't move the map by adding its best, at any width" {
   })
 
   expect tops[0] == tops[1]
+}
+
+test "the longest titles leave the tools on the valley's own row, on the smallest phone" {
+  set_time_limit(120s)
+  tab = open_blank_tab()
+  tab.add_touch_screen()
+  tab.resize(320, 640)
+  for level in Level.all.sorted_by(it => -"{it.number()}{it.title}".size)[..10] {
+    tab.visit("/?valley={level.number()}")
+    (picker, last_tool) = (tab.bounding_box(css("#valleys")), tab.bounding_box("How to play"))
+    expect (level, last_tool.y < picker.y + picker.height) == (level, true)
+  }
 }
