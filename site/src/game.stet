@@ -34,10 +34,10 @@ pub fn visit(chosen: Level, is_watched: Bool = false) {
   claim @level == chosen and @current.now == 0 and @current.peals.is_empty() and @pace == :waiting
   claim @is_watching == is_watched
 
+  address.show(chosen)
   session.begin(chosen, is_watched)
   @pace = :waiting
   @festival_minutes = 0
-  address.show(chosen)
 }
 
 pub fn start_or_pause() {

@@ -62,6 +62,7 @@ pub data Span { start: TimeOfDay, length: TimeOfDay }
 // The shortest stretch of the day that holds every noon.
 pub fn span_of(noons: [TimeOfDay]) -> Span {
   claim every noon in noons { minutes_until(result.start, noon) <= result.length }
+  claim noons.is_empty() or any noon in noons { minutes_until(result.start, noon) == result.length }
   claim every start in noons {
     any noon in noons { minutes_until(start, noon) >= result.length }
   }

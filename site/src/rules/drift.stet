@@ -144,7 +144,9 @@ fn widened(low: Int, high: Int, marks: [Mark]) -> (Int, Int) {
 
 fn present_noon(current: Week, village: Int) -> Int {
   require 0 <= village < current.noons.size
+  spec span = clock.span_of(current.noons)
   claim label(result) == current.noons[village]
+  claim result == span.start + clock.minutes_until(span.start, current.noons[village])
 
   start = clock.span_of(current.noons).start
   start + clock.minutes_until(start, current.noons[village])
