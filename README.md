@@ -11,6 +11,13 @@ It's written in Stet, whose pages are experimental, and has only been tried in C
     stet prove
     stet test --scripts    # needs Node 22.15 or later, Python 3.10 or later, and Chromium
 
+The search that found valleys 8 to 100 is in survey/. The page only holds what it printed, in
+site/src/rules/atlas.jsonl. It takes about half an hour on four cores. A change to it, or to the
+map's sizes, finds other valleys, which saved stars would no longer fit.
+
+    stet test survey
+    stet build survey/main.stet -o tmp/survey && tmp/survey > tmp/atlas.jsonl
+
 ## How to play
 
 A day lasts 24 seconds. Press **Space**, the gold button or the tower to ring. **P** pauses, **→**
@@ -60,7 +67,7 @@ goes to that valley, and Enter or Space chooses it.
 Choosing a valley, or beginning another week in it, puts `?valley=42` in the address without adding to
 the history, and that address opens the valley. With no number, the page opens the first unwon valley,
 or Three Steeples if all are won. Anything but the digits of a number from 1 to 100 does the same, and
-says "There's no such valley" until you start the week or choose a valley.
+says "There's no such valley" until you start the week, start over or choose a valley.
 
 ### Show me how
 
@@ -83,8 +90,9 @@ stands on the earliest noon, so the noons are close enough when they're all in i
 ring that would leave them further apart than silence may run off its edge. The switch stays as it is
 from one week to the next, until a reload.
 
-A tag such as "55m later" is as large as the villages' names, and goes where it covers no label or
-other tag. If a village has no such place left, its older tags give way to its newest.
+A tag such as "55m later" is as large as the villages' names, and goes where it covers no label,
+steeple or other tag. If a village has no such place left, its older tags are left out, and its newest
+goes where it covers the least.
 
 ## The rules, and how they're kept
 
@@ -102,17 +110,26 @@ These are **proved**, for any valley and any play:
   present one.
 - A village's bell rings just when its own clock comes round to noon.
 - The tower is never rung twice in a day, however many days it was silent. Until the week is over, a
-  ring is accepted whenever that day has had none. Nothing that's done to a week takes back a
-  ring or a minute.
+  ring is accepted whenever that day has had none, unless the week is being watched. Nothing that's
+  done to a week takes back a ring or a minute.
+- A watched week refuses the player's ring and stays watched. Its tower rings at no time but those of
+  the valley's way, and it lets none of those go by while the week lasts. That "Show me how" begins
+  such a week is only tested.
 - The noons are measured at each midnight, and every night's spread is kept. A week is won on the
   first night that they're all within 30 minutes, and otherwise lost at the end of Sunday.
-- The function that records a win is only given a week that's been won. A win's days are the days
-  that were played, and the stars for that many days are as given above. Adding a result to the
-  records keeps the better one, and leaves the other valleys' alone. That these steps are joined up,
-  and reach the browser's storage, is only tested.
+- The function that records a win is only given a week that's been won, and never a watched one. A
+  win's days are the days that were played, and the stars for that many days are as given above.
+  Adding a result to the records keeps the better one, and leaves the other valleys' alone. That these
+  steps are joined up, and reach the browser's storage, is only tested.
 - The points of a village's solid line on the chart run from its first noon to its present one, with
   a step for each of its nudges and no others. The range that's worked out for the chart's axis holds
   every point of the solid lines and the dotted ones.
+- A close-up's band is 30 minutes high, and holds the lines' present ends just when the noons are
+  within 30 minutes. The range that's worked out for its axis holds the band, the solid lines from its
+  first day on, and the dotted lines of the forecast that it's given. Choosing the days and that
+  forecast, and the painting, are only tested.
+- Text names a valley just when it's the digits of a number from 1 to 100, and then it names that
+  one. Reading and writing the address are only tested.
 - The outline that cuts off a ring on the map holds just the places that the ridge hides from that
   bell. A ridge that's exactly in line with the bell gets no outline, so the tests below cover those.
 - The landings that are worked out for the dial include none after Sunday's midnight, and none once
@@ -133,27 +150,39 @@ nothing back. No claim would stop a new function in that file from putting back 
 These are **only tested**:
 
 - How fast sound is. The claims read that from the code.
-- That each valley can be won in par, and that none comes together if you stay silent. Par is the
-  best that a search found, so it may be beaten.
-- Painting the rings. In all seven valleys, each bell's ring is read back as it gets to each village,
-  and has to be seen just where it's then heard. To the rules a village is one point, so each valley
-  is also tested to keep an unheard ring off all its buildings, and a heard one whole on its steeple.
+- That each valley's way wins in par, that ringing at its times gives the same noons each night and
+  three stars, and that no valley comes together if you stay silent. All hundred are played through.
+  Par is the best that a search of quarter hours found, so it may be beaten.
+- All that "The hundred valleys" says of valleys 8 to 100, in each of them, and that none is another
+  mirrored or retimed. In all hundred, no building is on a mountain or in the lake.
+- Painting the rings. In the first seven valleys and two more, each bell's ring is read back as it
+  gets to each village, and has to be seen just where it's then heard. To the rules a village is one
+  point, so each of the hundred is also tested to keep an unheard ring off all its buildings, and a
+  heard one whole on its steeple.
 - Which bell sounds when, on which note, and muting. test/hear_the_tower.py checks the built page's
   real samples, for the tower alone. No person has listened to them.
-- The words on the map's tags, and the hours on the chart and the dial, in the first valley.
+- The words on the map's tags, and the hours on the chart and the dial, in the first valley, and that
+  a tag is as large as a name. That tags stay on the map and clear of the labels and each other is
+  tested through every valley's way, by an estimate of the labels' sizes.
 - The forecast and its dotted lines, saving a win, what each button and key does, and the other
   figures and pictures that the page shows. The pictures are read back at chosen pixels.
 - That pressing a button other than the bell or the tower never spends a ring. Space is compared with
   Enter on every button that Tab reaches, and tried after clicks, taps and each way of closing the
   help or the list.
-- That no time passes by itself while the help or the list of valleys is open.
+- That no time passes by itself while the help, the list of valleys or the grid is open.
 - The layout, at widths from 320 to 1380 pixels: that the map's labels and the days' logs don't overlap,
-  and that a result's buttons don't appear where the week's were.
+  and that a result's buttons don't appear where the week's were. The labels of valleys 8 to 100 are
+  tried at three widths, which include the most crowded.
+
+That a valley opens within a second was measured by hand: 0.4 seconds for the page, and at most 0.2 to
+go from one valley to another.
 
 No rule is left to a check at run time.
 
 ## Stet's parts
 
-The page uses the starter's look, icons, dialog, menus, tooltips, shortcuts and data_table. It leaves
-out tabs, since seven valleys' names don't fit in one row, and toasts, since a week's result has to
-stay until the player has chosen what to do next. There's no part for charts, so that's drawn here.
+The page uses the starter's look, icons, dialog, menus, tooltips, shortcuts, list_keys and data_table.
+It leaves out tabs, since seven valleys' names don't fit in one row, and toasts, since a week's result
+and "There's no such valley" have to stay until the player has chosen what to do next. The grid isn't
+a data_table, since it's a hundred buttons and has no rows of fields. Close-up isn't zoomable, since
+it fits the axes anew and doesn't enlarge a picture. There's no part for charts, so that's drawn here.
