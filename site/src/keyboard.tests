@@ -1,4 +1,4 @@
-import test_tabs { css, wait }
+import test_tabs { css, role, wait }
 import ./playing { finish_day, minute_shown, open_at_one, open_game, read, start_week, wait_until }
 
 with test_tabs
@@ -111,9 +111,9 @@ test "Space steps ten minutes when Tab has reached that button" {
 test "Space opens the help when Shift+Tab has reached it, and again once it's been closed" {
   tab = open_at_one()
   for key in ["p", "shift+tab", "space"] { tab.press(key) }
-  expect tab.is_visible("Close")
+  expect tab.is_visible(role(:button, "Close"))
   tab.press("escape")
-  expect not tab.is_visible("Close")
+  expect not tab.is_visible(role(:button, "Close"))
   tab.press("space")
-  expect tab.is_visible("Close") and read(tab, "#rope") == "Ring the bell"
+  expect tab.is_visible(role(:button, "Close")) and read(tab, "#rope") == "Ring the bell"
 }
