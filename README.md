@@ -155,7 +155,7 @@ These are **only tested**:
   Par is the best that a search of quarter hours found, so it may be beaten.
 - All that "The hundred valleys" says of valleys 8 to 100, in each of them, and that none is another
   mirrored or retimed. In all hundred, no building is on a mountain or in the lake.
-- Painting the rings. In the first seven valleys and two more, each bell's ring is read back as it
+- Painting the rings. In the first seven valleys and three more, each bell's ring is read back as it
   gets to each village, and has to be seen just where it's then heard. To the rules a village is one
   point, so each of the hundred is also tested to keep an unheard ring off all its buildings, and a
   heard one whole on its steeple.

@@ -39,15 +39,17 @@ fn contrast(tab: BrowserTab, approach: Approach) -> Int {
   (seen.r - ring[0]).abs() + (seen.g - ring[1]).abs() + (seen.b - ring[2]).abs()
 }
 
-test "in the first seven valleys and two more, each bell's ring is seen to reach just those that hear it"
+test "in the first seven valleys and three more, each bell's ring is seen to reach just those that hear it"
     with test_tabs {
   set_time_limit(5m)
-  level = Level.all[each(1, 2, 3, 4, 5, 6, 7, 42, 100) - 1]
+  level = Level.all[each(1, 2, 3, 4, 5, 6, 7, 15, 42, 100) - 1]
   approaches = approaches_in(level)
   expect approaches.size >= level.valley().villages.size.pow(2)
   tab = open_game("/?valley={level.number()}")
   start_between_minutes(tab)
 
+  // A ring fades as it goes, and the later valleys' villages hear each other from further away.
+  percent_left = if level.number() <= 7 { 50 } else { 60 }
   var contrast_before = List.filled(approaches.size, 0)
   for minute in 1..1440 + longest_flight {
     if minute == ring_time {
@@ -61,7 +63,7 @@ test "in the first seven valleys and two more, each bell's ring is seen to reach
         contrast_before[i] = contrast(tab, approach)
       } else if minute == approach.minute {
         run_to(tab, minute)
-        is_seen = contrast(tab, approach) < contrast_before[i] / 2
+        is_seen = contrast(tab, approach) < contrast_before[i] * percent_left / 100
         expect (minute, is_seen) == (minute, approach.is_heard)
       }
     }
