@@ -3,7 +3,8 @@
 A game in a web page. Every village in a valley keeps its own noon, and each clock keeper nudges the
 hands on hearing another bell. You have one tower, and one ring a day. Bring all the noons within
 30 minutes of each other by Sunday night, allowing for the time that your sound takes to arrive.
-There are a hundred valleys, and the browser keeps your best result in each.
+There are a hundred valleys, and the browser keeps your best result in each, and the week that
+you're playing.
 
 It's written in Stet, whose pages are experimental, and has only been tried in Chromium.
 
@@ -13,7 +14,8 @@ It's written in Stet, whose pages are experimental, and has only been tried in C
 
 The search that found valleys 8 to 100 is in survey/. The page only holds what it printed, in
 site/src/rules/atlas.jsonl. It takes about half an hour on four cores. A change to it, or to the
-map's sizes, finds other valleys, which saved stars would no longer fit.
+map's sizes, finds other valleys. The hundred stay as they are, since stars are saved for them, so
+don't replace that file.
 
     stet test survey
     stet build survey/main.stet -o tmp/survey && tmp/survey > tmp/atlas.jsonl
@@ -49,8 +51,28 @@ ring in the air that would have undone it. The dial marks no landing after Sunda
 once the week is over. One at 24:00 exactly is heard. When a ring would be too late for some village,
 the forecast says that they won't hear it "until tomorrow", or on Sunday "in time".
 
-Start over and choosing another valley end the week at once, without asking. A week that's under way
-isn't kept after a reload.
+Start over and choosing another valley end the week at once, without asking.
+
+### The week that's kept
+
+The browser keeps the week that you're playing, and only that one. Opening the page at its valley's
+number, or with no number, brings it back paused and without a sound. It says "Your week was kept"
+until the clock moves again. A paused week comes back at that very minute. A running one may be up to
+ten minutes earlier, but is never before its last ring or its last midnight.
+
+Start over, choosing another valley and the week's end all forget it. Any other address opens as if
+nothing were kept, and nothing that you do there touches the kept week until you start a new one. That
+includes Start over and choosing a valley, even the kept week's own, which then waits to start.
+
+A week that's watched isn't kept. With several tabs, the kept week is the one that was last played, and
+giving up a week doesn't forget one in another valley. If the browser won't keep the week, or what it
+kept isn't a week that could be under way, the page opens as if nothing were kept, and says nothing.
+
+These must always hold:
+
+- Leaving and coming back doesn't change how a week turns out: the same ring times give the same
+  noons each night, and the same stars.
+- Stars that are already saved are kept, even if the kept week is damaged.
 
 ### The hundred valleys
 
@@ -65,9 +87,10 @@ the list does. None is locked. In the grid, Tab, the arrows, Home and End move a
 goes to that valley, and Enter or Space chooses it.
 
 Choosing a valley, or beginning another week in it, puts `?valley=42` in the address without adding to
-the history, and that address opens the valley. With no number, the page opens the first unwon valley,
-or Three Steeples if all are won. Anything but the digits of a number from 1 to 100 does the same, and
-says "There's no such valley" until you start the week, start over or choose a valley.
+the history, and that address opens the valley. With no number and no kept week, the page opens the
+first unwon valley, or Three Steeples if all are won. Anything but the digits of a number from 1 to 100
+opens that valley too, and says "There's no such valley" until you start the week, start over or choose
+a valley. Each of those puts a real number in the address, so that a reload finds the week.
 
 ### Show me how
 
@@ -87,8 +110,9 @@ These must always hold:
 
 **Close-up** fits the chart to yesterday and today, or to Monday alone. Its band is 30 minutes high and
 stands on the earliest noon, so the noons are close enough when they're all in it. The dotted lines of a
-ring that would leave them further apart than silence may run off its edge. The switch stays as it is
-from one week to the next, until a reload.
+ring that would leave them further apart than silence may run off its edge. Its days are named along
+its foot, and the days' log is set apart in a box, so that it isn't taken for the axis. The switch stays
+as it is from one week to the next, until a reload.
 
 A tag such as "55m later" is as large as the villages' names, and goes where it covers no label,
 steeple or other tag. If a village has no such place left, its older tags are left out, and its newest
