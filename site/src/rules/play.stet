@@ -1,8 +1,9 @@
 // The week that counts, as against the copies of it that a forecast plays out. No other file can
 // put a Week into a Play, so the page can't skip ahead to one of those.
+import json { Json }
 import ./clock { minutes_per_day }
 import ./levels { Level }
-import ./week { Week, day_of }
+import ./week { Minute, Week, day_of }
 
 // A week that's watched rings by itself, to show the way through its valley.
 pub type Play { pub readonly level: Level, pub readonly week: Week, pub readonly is_watched: Bool }
@@ -60,4 +61,30 @@ pub fn Play.days_to_win(self) -> Int {
   claim result * minutes_per_day == @week.now and 1 <= result <= 7
 
   @week.nightly_spreads.size
+}
+
+// All that the player decided in a week. The rest is worked out again by the rules, so no bookmark
+// can bring back a week that couldn't have been played.
+pub data Bookmark { valley: Text, rings: List<Int>, now: Minute }
+pub Bookmark is Json { is_saved = true }
+
+pub fn Play.bookmark(self) -> Bookmark {
+  Bookmark { valley: @level.name, rings: @week.rings(), now: @week.now }
+}
+
+// Gives none unless the bookmark is that of a week that's still under way.
+pub fn Play.resume(mark: Bookmark) -> Play? {
+  level = try Level.from_name(mark.valley)
+  resumed = Play { level, week: replay(level, mark.rings, mark.now), is_watched: false }
+  if resumed.week.outcome == :undecided and resumed.bookmark() == mark { resumed } else { none }
+}
+
+fn replay(level: Level, rings: [Int], until: Minute) -> Week {
+  var replayed = Week(level.valley())
+  for minute in 0..=until {
+    if minute > 0 { replayed.tick() }
+    if rings.has(minute) { _ = replayed.ring() }
+  }
+
+  replayed
 }

@@ -39,3 +39,70 @@ test "pulling the rope changes nothing in a watched week" (level: Level, waits: 
   run_until(edit watched, week.minutes_per_week)
   expect watched == watched_to_the_end(level)
 }
+
+fn left_and_resumed(played: Play) -> Play? {
+  Play.resume(try json.try_decode<Bookmark>(json.encode(played.bookmark())))
+}
+
+type Leg { minutes: TimeOfDay, rings: Bool }
+
+test "a week that's left anywhere comes back the same, unless it's over" (
+  level: Level,
+  legs: List<Leg>,
+) {
+  var played = Play(level)
+  for leg in legs {
+    run_until(edit played, played.week.now + leg.minutes)
+    if leg.rings { _ = played.ring() }
+    if played.week.outcome != :undecided {
+      expect left_and_resumed(played) is none
+      return
+    }
+
+    expect left_and_resumed(played) == played
+  }
+}
+
+test "in every valley, leaving after each ring of its way still wins in par" {
+  level = Level.all[each(0..Level.all.size)]
+  var played = Play(level)
+  for day, time in level.way() {
+    run_until(edit played, day * minutes_per_day + time)
+    expect played.ring()
+    played = try left_and_resumed(played)
+    expect not played.can_ring()
+  }
+
+  run_until(edit played, week.minutes_per_week)
+  expect played.week == watched_to_the_end(level).week
+}
+
+// Alder strikes at 11:40 on Monday, and the order of two peals is the order in which they're
+// heeded.
+test "a ring comes back from the edges of a day, and from the minute of a village's noon" {
+  var played = Play(:three_steeples)
+  for minute in each([0, 1440, 10079], [700, 2879, 2880]) {
+    run_until(edit played, minute)
+    expect left_and_resumed(played) == played
+    expect played.ring() and left_and_resumed(played) == played
+  }
+}
+
+test "a bookmark that no week under way could have left brings nothing back" {
+  sound = Bookmark { valley: "three_steeples", rings: [585, 1845, 3105], now: 4319 }
+  expect Play.resume(sound) is not none
+  for damaged in [
+    Bookmark { ..sound, valley: "nowhere" },
+    Bookmark { ..sound, rings: [585, 586] },
+    Bookmark { ..sound, rings: [585, 585] },
+    Bookmark { ..sound, rings: [1845, 585] },
+    Bookmark { ..sound, rings: [-1] },
+    Bookmark { ..sound, now: 3104 },
+    // This week is won on Wednesday night, and a silent one is lost on Sunday's.
+    Bookmark { ..sound, now: 4320 },
+    Bookmark { ..sound, now: 4321 },
+    Bookmark { ..sound, rings: [], now: 10080 },
+  ] {
+    expect (damaged, Play.resume(damaged) is none) == (damaged, true)
+  }
+}

@@ -140,6 +140,11 @@ pub fn Week.ring_on(self, day: Int) -> TimeOfDay? {
   time_of_day(peal.rung_at)
 }
 
+// The minutes of the week at which the tower was rung.
+pub fn Week.rings(self) -> List<Int> {
+  @peals.filter(peal => peal.bell == :tower).map(peal => Int(peal.rung_at))
+}
+
 pub fn Week.can_ring(self) -> Bool { @outcome == :undecided and @ring_on(day_of(@now)) is none }
 
 // Returns false if today's ring has been used, or if the week is over.
