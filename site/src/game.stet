@@ -1,6 +1,7 @@
 // The week that's being played, and how fast its time passes.
 import ./address
 import ./chimes
+import ./kept
 import ./paint/festival
 import ./records
 import ./rules/forecast
@@ -12,12 +13,15 @@ const minutes_per_ms = 0.06
 const hurry_factor = 6.0
 const minutes_per_step = 10
 
+// A running week is kept this often. It divides a day, so that every midnight is kept.
+const minutes_per_save = 10
+
 // A hidden tab gets no frames, and the player shouldn't lose the day to that.
 const longest_frame_ms = 250.0
 
 pub type Pace = waiting | running | hurrying | paused
 
-pub var pace = Pace.waiting
+pub var pace = if kept.brought_back is none { Pace.waiting } else { Pace.paused }
 
 // How long the valley has been celebrating, in the game's minutes.
 pub var festival_minutes = 0
@@ -34,6 +38,8 @@ pub fn visit(chosen: Level, is_watched: Bool = false) {
   claim @level == chosen and @current.now == 0 and @current.peals.is_empty() and @pace == :waiting
   claim @is_watching == is_watched
 
+  // A page that's still waiting to start leaves the kept week alone.
+  if @is_under_way { forget_week() }
   address.show(chosen)
   session.begin(chosen, is_watched)
   @pace = :waiting
@@ -44,12 +50,16 @@ pub fn start_or_pause() {
   if @is_over { return }
   chimes.wake()
   @pace = if @pace is :waiting | :paused { :running } else { :paused }
+  keep_week()
 }
 
 pub fn pause() {
   claim identical(session.play, old session.play)
 
-  if @is_under_way { @pace = :paused }
+  // A tab that's already paused has nothing new to keep, and another may have played on since.
+  if not @is_under_way or @pace == :paused { return }
+  @pace = :paused
+  keep_week()
 }
 
 pub fn toggle_hurry() {
@@ -65,10 +75,12 @@ pub fn step() {
   if not @is_under_way { return }
   @pace = :paused
   for _ in 0..minutes_per_step { pass_minute() }
+  keep_week()
 }
 
 pub fn ring() {
   if not @is_under_way or not session.ring() { return }
+  keep_week()
   chimes.strike(:tower)
   if @pace == :paused { @pace = :running }
 }
@@ -79,6 +91,12 @@ fn pass_minute() {
   // Reading `current` here would copy the week once a minute, and not just once a frame.
   rung_before = session.play.week.peals.size
   session.tick()
+  if @is_over {
+    forget_week()
+  } else if session.play.week.now % minutes_per_save == 0 {
+    keep_week()
+  }
+
   if session.play.week.outcome == :together and not session.play.is_watched {
     records.add_win(session.play)
   }
@@ -87,6 +105,14 @@ fn pass_minute() {
 
   // Hurrying ends at midnight, so that it never costs the next day's ring.
   if @pace == :hurrying and session.play.week.time() == 0 { @pace = :running }
+}
+
+fn keep_week() {
+  if not @is_over and not session.play.is_watched { kept.save(session.play) }
+}
+
+fn forget_week() {
+  if not session.play.is_watched { kept.forget(@level) }
 }
 
 task keep_time {

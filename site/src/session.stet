@@ -1,13 +1,16 @@
 // The one Play that counts. Only this file can assign to it, so no other can put back an old one.
 // Keep the file to these three changes, and put the code that decides on them in game.stet.
 import ./address
+import ./kept
 import ./records
 import ./rules/levels { Level }
 import ./rules/play { Play }
 
 pub var play = first_play()
 
-fn first_play() -> Play { Play(address.level_asked_for() else records.first_unwon()) }
+fn first_play() -> Play {
+  kept.brought_back else Play(address.level_asked_for() else records.first_unwon())
+}
 
 pub fn begin(level: Level, is_watched: Bool) {
   claim @play.level == level and @play.week.now == 0 and @play.week.peals.is_empty()
