@@ -69,6 +69,7 @@ main {
 }
 
 .belfry {
+  position: relative;
   display: flex;
   flex-direction: column;
   grid-row: span 2;

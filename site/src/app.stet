@@ -7,7 +7,7 @@ import ./focus
 import ./game
 import ./keyboard
 import ./map_view { ValleyMap }
-import ./notices { Invitation, Result }
+import ./notices { Invitation, Result, Welcome }
 import ./outlook { Outlook }
 import ./paint/shapes { CanvasText, Lettering }
 import ./picker { ValleyPicker }
@@ -41,6 +41,7 @@ view Page() {
     <main>
       <ValleyMap/>
       <section class="panel belfry" aria-label="Your belfry">
+        <Welcome/>
         <Readings/>
         <Dial/>
         if game.is_over {

@@ -1,4 +1,4 @@
-import test_tabs { css }
+import test_tabs { css, wait }
 import ./playing {
   finish_day, finish_week, open_game, play_days, read, run_to, start_between_minutes, start_week,
   visit_valley, wait_until,
@@ -152,4 +152,23 @@ test "the bells sound just when the toolbar says so, wherever that was set" with
     expect tab.is_visible("Mute") == was_muted
     expect if was_muted { Speaker.pitches().has(tower) } else { Speaker.pitches() == [] }
   }
+}
+
+// By hand: the ring takes Alder's noon to 10:33, and Brook's to 11:08.
+test "coming back to a week makes no sound, and the next bell sounds as ever"
+    with Speaker = Ear {} {
+  set_time_limit(120s)
+  tab = open_game()
+  start_week(tab)
+  wait_until(tab, 480)
+  tab.click("Ring the bell")
+  wait_until(tab, 645)
+  tab.click("Pause")
+  expect Speaker.pitches() == [tower, alder]
+  tab.reload()
+  wait(5s)
+  expect Speaker.pitches() == [tower, alder]
+  tab.click("Resume")
+  wait_until(tab, 675)
+  expect Speaker.pitches() == [tower, alder, brook]
 }

@@ -23,6 +23,9 @@ pub type Pace = waiting | running | hurrying | paused
 
 pub var pace = if kept.brought_back is none { Pace.waiting } else { Pace.paused }
 
+// Whether the week was brought back, and its clock hasn't moved since.
+pub var is_just_back = kept.brought_back is not none
+
 // How long the valley has been celebrating, in the game's minutes.
 pub var festival_minutes = 0
 
@@ -43,6 +46,7 @@ pub fn visit(chosen: Level, is_watched: Bool = false) {
   address.show(chosen)
   session.begin(chosen, is_watched)
   @pace = :waiting
+  @is_just_back = false
   @festival_minutes = 0
 }
 
@@ -87,6 +91,7 @@ pub fn ring() {
 
 fn pass_minute() {
   if @is_over { return }
+  @is_just_back = false
 
   // Reading `current` here would copy the week once a minute, and not just once a frame.
   rung_before = session.play.week.peals.size

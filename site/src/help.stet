@@ -70,6 +70,11 @@ view Rules() {
       " than par, “Show me how” plays one that wins in par. It rings by itself, and you can pause, step"
       " or hurry it. Watching earns no stars and saves nothing, so note its times and take your turn."
     </p>
+    <p>
+      <b>"Your week is kept."</b>
+      " Reload or leave, and this browser brings it back paused. It keeps just one, and forgets it"
+      " when you start over, choose another valley or finish the week."
+    </p>
   </div>
 }
 

@@ -44,3 +44,9 @@ test "reading the help costs no time" {
   tab.press("escape")
   expect read(tab, "#time") == "01:00" and tab.is_visible("Resume")
 }
+
+test "the help says that a week is kept" {
+  tab = open_game()
+  tab.click("How to play")
+  expect tab.has_text(css("dialog"), "Your week is kept. Reload or leave, and this browser brings")
+}

@@ -2,13 +2,17 @@
 import test_tabs { BrowserTab, css, open_tab, wait }
 import ./playing {
   finish_day, finish_week, minute_shown, open_at_one, open_game, open_grid, play_days, read, run_to,
-  start_between_minutes, start_week, visit_valley, wait_until,
+  start_between_minutes, start_week, visit_valley, wait_until, window_widths,
 }
 
 with test_tabs
 
+const message = "Your week was kept"
+
 fn is_waiting(tab: BrowserTab) -> Bool {
-  tab.is_visible("Start the week") and read(tab, "#day, #time, .rung") == "Monday | 00:00"
+  tab.is_visible("Start the week")
+    and not tab.is_visible(message)
+    and read(tab, "#day, #time, .rung") == "Monday | 00:00"
 }
 
 fn pause_at(tab: BrowserTab, minute: Int) {
@@ -31,11 +35,13 @@ test "a week that's paused comes back after a reload, and is won as it would hav
   start_week(tab)
   play_days(tab, [585])
   pause_at(tab, 60)
+  expect not tab.is_visible(message)
   tab.reload()
-  expect read(tab, "#day, #time") == "Tuesday | 01:00"
+  expect read(tab, "#day, #time") == "Tuesday | 01:00" and tab.is_visible(message)
   expect read(tab, ".village") == "Alder noon 11:47 | Brook noon 12:05 | Cray noon 14:06"
   expect read(tab, ".days li") == "Mon 09:45 2h 19m apart | Tue | Wed | Thu | Fri | Sat | Sun"
   tab.click("Resume")
+  expect not tab.is_visible(message)
   play_days(tab, [405, 225])
   expect read(tab, "#day, #spread, .result .stars") == "Wednesday | 15m | ★★★"
 }
@@ -74,8 +80,9 @@ test "a running week comes back paused and stays so, and Start over forgets it" 
   minute = minute_shown(tab)
   expect 170 <= minute <= 180 and tab.is_visible("Resume")
   wait(30s)
-  expect read(tab, "#day") == "Monday" and minute_shown(tab) == minute
+  expect read(tab, "#day") == "Monday" and minute_shown(tab) == minute and tab.is_visible(message)
   tab.click("Start over")
+  expect is_waiting(tab)
   tab.reload()
   expect is_waiting(tab)
 }
@@ -223,4 +230,49 @@ test "watching keeps nothing, and leaves another tab's week alone" {
   expect tab.stored(:local, "week") == others
   if each(true, false) { tab.click("Start over") } else { finish_week(tab) }
   expect tab.stored(:local, "week") == others
+}
+
+test "the message goes for good however the clock moves again, and not for the help" {
+  set_time_limit(120s)
+  tab = open_at_one()
+  tab.reload()
+  tab.click("How to play")
+  tab.press("escape")
+  expect tab.is_visible(message)
+  tab.press(each("p", "right", "h", "space"))
+  wait(1s)
+  tab.click("How to play")
+  tab.press("escape")
+  expect minute_shown(tab) > 60 and not tab.is_visible(message)
+}
+
+test "the message covers nothing, and no button moves when it goes, at any width" {
+  set_time_limit(4m)
+  tab = open_at_one()
+  tab.reload()
+  layouts = [true, false].map(is_shown => {
+    if not is_shown { tab.click("10 min") }
+    window_widths.map(width => {
+      tab.resize(width, 800)
+      if is_shown {
+        pill = tab.bounding_box(css(".welcome"))
+        others = tab.bounding_boxes(css("button, .map, .readings div"))
+        expect (width, others.any(it => it.overlaps(pill))) == (width, false)
+      }
+
+      top = tab.bounding_box(css(".page")).y
+      tab.bounding_boxes(css(".belfry button")).map(it => it.y - top)
+    })
+  })
+
+  expect layouts[0] == layouts[1]
+}
+
+test "a week that's started at an address that names no valley comes back after a reload" {
+  set_time_limit(120s)
+  tab = open_game("/?valley=abc")
+  start_week(tab)
+  pause_at(tab, 60)
+  tab.reload()
+  expect read(tab, "#time") == "01:00" and tab.address() == "/?valley=1"
 }

@@ -14,6 +14,18 @@
 .invitation p { flex: 1 1 13rem }
 .invitation .lost { flex-basis: 100%; color: #ff9f8f; font-weight: bold }
 
+/* It sits on the belfry's top edge and takes no room, so that no button moves when it goes. */
+.welcome {
+  position: absolute;
+  top: -10px;
+  align-self: center;
+  padding: 0 12px;
+  border-radius: 1em;
+  background: var(--gold);
+  color: #2b1d05;
+  font: bold 0.9rem / 22px var(--font-sans);
+}
+
 /* The words take all the room that the week's buttons had, so that a late tap lands on nothing. */
 .result {
   display: grid;

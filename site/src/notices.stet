@@ -1,4 +1,4 @@
-// What the player is told before a week, and after it.
+// What the player is told before a week, on coming back to it, and after it.
 import icons { Icon }
 import ./address
 import ./game
@@ -7,6 +7,8 @@ import ./rules/week { close_enough }
 import ./words { clock_time, duration }
 
 fn start() {
+  // A reload at an address that names no valley wouldn't bring this week back.
+  if address.names_no_valley { address.show(game.level) }
   game.start_or_pause()
   Window.focus("rope")
 }
@@ -28,6 +30,12 @@ pub view Invitation() {
       <Icon name={icons.play}/>"Start the week"
     </button>
   </section>
+}
+
+pub view Welcome() {
+  if game.is_just_back and game.pace == :paused {
+    <p class="welcome" role="status">"Your week was kept"</p>
+  }
 }
 
 pub view Result() {
