@@ -37,7 +37,7 @@ i {
   background: radial-gradient(circle at 20px, var(--night) 5.5px, var(--gold) 6.5px);
 }
 
-p, .days {
+p, .days, .axis {
   margin: 0;
   color: var(--mist);
   font-size: 0.8rem;
@@ -83,4 +83,30 @@ li {
   .days { min-height: 3lh; font-size: 0.68rem }
   li > * { width: 100% }
   p, .rung :global(svg) { display: none }
+}
+
+.axis { display: flex; margin: -2px 6px 0 44px; line-height: 1.35; text-align: center }
+.axis b { flex: 1 }
+
+/* A close-up has its own axis, so the log becomes a titled list in a box, which can't pass for one. */
+.close-up .days {
+  display: block;
+  flex: none;
+  columns: 4 11.5rem;
+  column-gap: 0;
+  margin: 6px 0 4px;
+  padding: 4px 10px 6px;
+  border: 1px solid var(--border);
+  border-radius: var(--radius);
+  background: var(--night);
+  line-height: 1.5;
+}
+
+.close-up .days::before { content: attr(aria-label); color: var(--cream); font-style: italic }
+.close-up li { flex-wrap: nowrap; justify-content: start; column-gap: 5px; white-space: nowrap }
+.close-up li > * { width: auto }
+.close-up li b { min-width: 2.2em; text-align: start }
+
+@media (width < 640px) {
+  .close-up .days { column-width: 7.5rem }
 }

@@ -1,16 +1,17 @@
-// The chart of the week, with a line of its log under each day.
+// The chart of the week, with a line of its log under each day. A close-up sets the log apart.
 import browser
 import icons { Icon }
 import ./easel { keep_painted }
 import ./game
 import ./paint/chart
+import ./rules/drift
 import ./rules/week { day_of, days_per_week }
 import ./words { clock_time, day_names, duration }
 
 pub view Chart() {
   var is_close_up = false
 
-  <section class="panel drift" aria-label="The week's drift">
+  <section class="panel drift" class.close-up={@is_close_up} aria-label="The week's drift">
     <header>
       <h2>"When each village strikes noon"</h2>
       if game.current.can_ring() { <p>"Dotted: if you ring now"</p> }
@@ -39,10 +40,20 @@ pub view Chart() {
         await keep_painted(element, pen => chart.paint(pen, game.current, game.ahead, @is_close_up))
       }
     ></canvas>
-    <ol class="days">
+    if @is_close_up { <CloseUpAxis/> }
+    <ol class="days" aria-label="Days' log">
       for day in 0..days_per_week { <Day day={day}/> }
     </ol>
   </section>
+}
+
+// The names aren't on the canvas, where dotted lines that run off its foot would cross them.
+view CloseUpAxis() {
+  live days = drift.close_up_days(game.current)
+
+  <div class="axis">
+    for day in @days.0..=@days.1 { <b>{day_names[day]}</b> }
+  </div>
 }
 
 view Day(day: Int) {

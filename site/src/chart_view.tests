@@ -124,8 +124,49 @@ test "every day's log stays in its own column, at every width" {
 
   // No spread takes more letters than Tuesday's.
   expect read(tab, ".days .spread") == "7h 24m apart | 10h 33m apart | 9h 14m apart"
+  for is_close_up in [false, true] {
+    if is_close_up { tab.click("Close-up") }
+    for width in window_widths {
+      tab.resize(width, 800)
+      expect (width, tab.overflows_horizontally(css(".days li"))) == (width, false)
+    }
+  }
+}
+
+test "on Thursday in Seven Bells, Close-up names its two days at its foot, above a log that's apart" {
+  set_time_limit(4m)
+  tab = open_game("/?valley=7")
+  start_week(tab)
+  play_days(tab, [780, 570, 570])
+  wait_until(tab, 300)
+  tab.click("Pause")
+  log = read(tab, ".days li")
+  expect read(tab, ".axis b") == ""
+  tab.click("Close-up")
+  expect read(tab, ".axis b") == "Wednesday | Thursday" and read(tab, ".days li") == log
   for width in window_widths {
     tab.resize(width, 800)
-    expect (width, tab.overflows_horizontally(css(".days li"))) == (width, false)
+    (frame, names) = (tab.bounding_box(css("#chart")), tab.bounding_boxes(css(".axis b")))
+    half = (frame.width - 50.0) / 2.0
+    for i, name in names {
+      middle = frame.x + 44.0 + half * (F64(i) + 0.5)
+      expect (width, (name.x + name.width / 2.0 - middle).abs() < 1.0) == (width, true)
+      expect (name.y - frame.y - frame.height).abs() < 4.0
+    }
+
+    // An axis would have all its days in one row.
+    days = tab.bounding_boxes(css(".days li"))
+    expect (width, days.any(it => it.y != days[0].y)) == (width, true)
+    expect days.all(it => it.y > names[0].y + names[0].height)
   }
+}
+
+test "a close-up names Monday alone on Monday, and the last two days once the week is over" {
+  set_time_limit(120s)
+  tab = open_game()
+  start_week(tab)
+  tab.click("Close-up")
+  expect read(tab, ".axis b") == "Monday"
+  play_days(tab, [585, 405, 225])
+  expect read(tab, ".axis b") == "Tuesday | Wednesday"
 }

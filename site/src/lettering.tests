@@ -124,5 +124,7 @@ test "a close-up names its two days and its band, and labels its own hours" {
   // Monday's lines run from 10:33 to 17:00, and a ring now would keep them between those.
   axis = Lettering.captions.filter(it => it.text.has(':')).sorted_by(it => it.foot.y)
   expect axis.map(it => it.text).join(" ") == "17:30 16:00 14:30 13:00 11:30 10:00"
-  expect foot_of("Monday").x < foot_of("Tuesday").x < foot_of("30m").x
+  (monday, tuesday) = (css(".axis b", text: "Monday"), css(".axis b", text: "Tuesday"))
+  band_label = tab.bounding_box(css("#chart")).x + foot_of("30m").x
+  expect tab.bounding_box(monday).x < tab.bounding_box(tuesday).x < band_label
 }

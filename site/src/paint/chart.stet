@@ -1,15 +1,15 @@
 // Each village's noon through the week, with later noons higher up.
 import browser
-import ../rules/clock { half_day, minutes_per_day }
+import ../rules/clock { minutes_per_day }
 import ../rules/drift { Mark }
 import ../rules/forecast { Forecast }
 import ../rules/week { Week, days_per_week }
-import ../words { clock_time, day_names, duration }
+import ../words { clock_time, duration }
 import ./colors { gold, mist, village_color }
 import ./shapes { Pen, begin_picture, box, caption, disc, faded, line }
 import ./spot { Spot, xy }
 
-// In pixels. The row of days in chart_view.css has the same margins.
+// In pixels. The rows of days in chart_view.css have the same margins.
 const left = 44.0
 const right = 6.0
 const padding = 8.0
@@ -47,7 +47,7 @@ pub fn paint(pen: Pen, shown: Week, ahead: Forecast, is_close_up: Bool) {
   axes = Axes { width, height, first_day, last_day, low, high, step }
   begin_picture(pen, width)
   paint_grid(pen, axes)
-  if is_close_up { paint_close_up_guides(pen, axes, shown) }
+  if is_close_up { paint_band(pen, axes, shown) }
   for peal in shown.peals.filter(it => it.bell == :tower and it.rung_at >= axes.start()) {
     line(pen, [axes.at(peal.rung_at, low), axes.at(peal.rung_at, high)], faded(gold, 0.4), 1.0)
     disc(pen, axes.at(peal.rung_at, low), 3.5, gold)
@@ -78,14 +78,10 @@ fn paint_grid(pen: Pen, axes: Axes) {
   }
 }
 
-// The band, and the names of the days, since the log below no longer lines up with them.
-fn paint_close_up_guides(pen: Pen, axes: Axes, shown: Week) {
+fn paint_band(pen: Pen, axes: Axes, shown: Week) {
   (bottom, top) = drift.band(shown)
   corner = axes.at(axes.start(), top)
   size = axes.at(axes.end(), bottom) - corner
   box(pen, corner, size.x, size.y, faded(band_color, 0.25))
   caption(pen, duration(top - bottom), corner + xy(size.x - 26.0, size.y / 2.0), band_color, 11.0)
-  for day in axes.first_day..=axes.last_day {
-    caption(pen, day_names[day], axes.at(day * minutes_per_day + half_day, axes.high), mist, 11.0)
-  }
 }
