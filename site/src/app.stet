@@ -5,12 +5,14 @@ import ./controls { Pacing, Readings, Rope }
 import ./dial_view { Dial }
 import ./focus
 import ./game
+import ./kept
 import ./keyboard
 import ./map_view { ValleyMap }
 import ./notices { Invitation, Result, Welcome }
 import ./outlook { Outlook }
 import ./paint/shapes { CanvasText, Lettering }
 import ./picker { ValleyPicker }
+import ./records
 import ./rules/levels
 import ./rules/play { Play }
 import ./session
@@ -22,6 +24,7 @@ with Lettering = CanvasText {}, Speaker = WebAudio {}
 claim never uses Play.ring except [game.ring]
 claim never uses Play.tick except [game.pass_minute]
 claim never uses Play.new except [game.visit, session.first_play]
+claim never uses Play.resume except [kept.bring_back]
 
 // Only the player's own controls spend a ring or give up a week, and time passing does neither.
 claim never uses game.ring except [Rope, map_view.Tower, keyboard.press]
@@ -30,6 +33,9 @@ claim never uses game.visit except [Toolbar, Result]
 // Time passes only with the frames, or by a step that the player asks for.
 claim never uses game.pass_minute except [game.keep_time, game.step]
 claim never uses game.step except [Pacing, keyboard.press]
+
+// Only a week that's played to its end here can change the stars.
+claim never uses records.add_win except [game.pass_minute]
 
 view Page() {
   <div

@@ -12,6 +12,8 @@ const key = "week"
 pub var brought_back = bring_back()
 
 fn bring_back() -> Play? {
+  claim Storage.set never called
+
   resumed = try Play.resume(try stored())
   if address.allows(resumed.level) { resumed } else { none }
 }
@@ -19,7 +21,8 @@ fn bring_back() -> Play? {
 fn stored() -> Bookmark? { json.try_decode<Bookmark>(try Storage.get(:local, key)) }
 
 pub fn save(played: Play) {
-  proved require not played.is_watched
+  proved require played.week.outcome == :undecided and not played.is_watched
+  claim before Storage.set(_, written, _) { written == "week" }
 
   // An older bookmark mustn't outlast a save that's refused, or it would take back the rings since.
   if not Storage.set(:local, key, json.encode(played.bookmark())) { erase() }
@@ -27,6 +30,8 @@ pub fn save(played: Play) {
 
 // A week in any other valley is another tab's, and stays.
 pub fn forget(level: Level) {
+  claim before Storage.set(_, written, _) { written == "week" }
+
   if stored()?.valley == level.name { erase() }
 }
 

@@ -3,7 +3,10 @@
 import json { Json }
 import ./clock { minutes_per_day }
 import ./levels { Level }
+import ./valley { Peal }
 import ./week { Minute, Week, day_of }
+
+part proofs/play
 
 // A week that's watched rings by itself, to show the way through its valley.
 pub type Play { pub readonly level: Level, pub readonly week: Week, pub readonly is_watched: Bool }
@@ -12,10 +15,33 @@ pub type Play { pub readonly level: Level, pub readonly week: Week, pub readonly
     @week.goes_on_from(old @week) and @is_watched == old @is_watched
   }
 
+  // The player's week follows from its valley and its ring times alone, so a bookmark loses
+  // nothing.
+  claim if not @is_watched { @week == played_with(@level, @week.rings(), @week.now) }
+
   // Whatever is done to a watched week, its tower rings at no time but the way's.
   claim if @is_watched {
     every peal in @week.peals { peal.bell != :tower or is_on_the_way(@level, peal.rung_at) }
   }
+
+// The week at a minute, if the player has pulled the rope at just these minutes.
+spec fn played_with(level: Level, rings: [Int], now: Int) -> Week {
+  arrived = if now <= 0 { Week(level.valley()) } else { ticked(played_with(level, rings, now - 1)) }
+  if rings.has(now) { rung(arrived) } else { arrived }
+}
+
+// A claim can't call a method that edits, so these two call them on a copy.
+fn ticked(before: Week) -> Week {
+  var after = copy before
+  after.tick()
+  after
+}
+
+fn rung(before: Week) -> Week {
+  var after = copy before
+  _ = after.ring()
+  after
+}
 
 fn is_on_the_way(level: Level, minute: Int) -> Bool {
   level.way().get(day_of(minute)) is some(time) and time == minute % minutes_per_day
@@ -38,7 +64,10 @@ pub fn Play.ring(edit self) -> Bool {
     result == old @week.can_ring() and not @week.can_ring()
   }
 
-  not @is_watched and @week.ring()
+  spec before = @week
+  is_rung = not @is_watched and @week.ring()
+  proof if is_rung { ringing_goes_on(@level, before, @week) }
+  is_rung
 }
 
 pub fn Play.tick(edit self) {
@@ -51,7 +80,9 @@ pub fn Play.tick(edit self) {
   // A watched week doesn't let the minute of a ring go by.
   claim if @is_watched and is_on_the_way(@level, @week.now) { not @week.can_ring() }
 
+  spec before = @week
   @week.tick()
+  proof if not @is_watched and before.outcome == :undecided { time_goes_on(@level, before, @week) }
   if @is_watched and is_on_the_way(@level, @week.now) { _ = @week.ring() }
 }
 
@@ -74,17 +105,46 @@ pub fn Play.bookmark(self) -> Bookmark {
 
 // Gives none unless the bookmark is that of a week that's still under way.
 pub fn Play.resume(mark: Bookmark) -> Play? {
+  claim if result is some(play) {
+    play.bookmark() == mark and play.week.outcome == :undecided and not play.is_watched
+  }
+
+  // Leaving and coming back changes nothing at all.
+  claim every left: Play {
+    if left.bookmark() == mark and left.week.outcome == :undecided and not left.is_watched {
+      result == left
+    }
+  }
+
+  prove every named: Level { Level.from_name(named.name) == named }
   level = try Level.from_name(mark.valley)
-  resumed = Play { level, week: replay(level, mark.rings, mark.now), is_watched: false }
-  if resumed.week.outcome == :undecided and resumed.bookmark() == mark { resumed } else { none }
+  replayed = replay(level, mark.rings, mark.now)
+  prove every left: Play {
+    if left.bookmark() == mark and not left.is_watched {
+      left.level == level and left.week == replayed
+    }
+  }
+
+  if replayed.outcome != :undecided or replayed.now != mark.now { return none }
+  if replayed.rings() != mark.rings { return none }
+  Play { level, week: replayed, is_watched: false }
 }
 
 fn replay(level: Level, rings: [Int], until: Minute) -> Week {
+  claim result == played_with(level, rings, until) and result.valley == level.valley()
+
   var replayed = Week(level.valley())
-  for minute in 0..=until {
-    if minute > 0 { replayed.tick() }
+  if rings.has(0) { _ = replayed.ring() }
+  for minute in 1..until + 1 {
+    invariant replayed == played_with(level, rings, minute - 1)
+
+    replayed.tick()
     if rings.has(minute) { _ = replayed.ring() }
   }
 
   replayed
+}
+
+pub proof fn a_bookmark_reads_back(mark: Bookmark) {
+  claim json.try_decode<Bookmark>(json.encode(mark)) == mark
 }
