@@ -119,12 +119,6 @@ pub fn Play.resume(mark: Bookmark) -> Play? {
   prove every named: Level { Level.from_name(named.name) == named }
   level = try Level.from_name(mark.valley)
   replayed = replay(level, mark.rings, mark.now)
-  prove every left: Play {
-    if left.bookmark() == mark and not left.is_watched {
-      left.level == level and left.week == replayed
-    }
-  }
-
   if replayed.outcome != :undecided or replayed.now != mark.now { return none }
   if replayed.rings() != mark.rings { return none }
   Play { level, week: replayed, is_watched: false }

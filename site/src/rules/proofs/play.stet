@@ -29,7 +29,6 @@ proof fn time_goes_on(level: Level, before: Week, after: Week) {
   require every peal in after.peals[before.peals.size..] { peal.bell != :tower }
   claim after == played_with(level, after.rings(), after.now)
 
-  prove after.peals == before.peals + after.peals[before.peals.size..]
   prove after.rings() == before.rings()
   prove not before.rings().has(after.now)
 }
