@@ -127,13 +127,15 @@ pub fn Play.resume(mark: Bookmark) -> Play? {
 fn replay(level: Level, rings: [Int], until: Minute) -> Week {
   claim result == played_with(level, rings, until) and result.valley == level.valley()
 
+  // A damaged bookmark may list any number of rings, so they aren't searched at every minute.
+  pulls = Set.of(rings)
   var replayed = Week(level.valley())
-  if rings.has(0) { _ = replayed.ring() }
+  if pulls.has(0) { _ = replayed.ring() }
   for minute in 1..until + 1 {
     invariant replayed == played_with(level, rings, minute - 1)
 
     replayed.tick()
-    if rings.has(minute) { _ = replayed.ring() }
+    if pulls.has(minute) { _ = replayed.ring() }
   }
 
   replayed

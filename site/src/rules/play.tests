@@ -106,3 +106,8 @@ test "a bookmark that no week under way could have left brings nothing back" {
     expect (damaged, Play.resume(damaged) is none) == (damaged, true)
   }
 }
+
+test "a bookmark with a million rings is turned down without a long search" {
+  rings = List.filled_by(1_000_000, i => 20_000 + i)
+  expect Play.resume(Bookmark { valley: "high_noon", rings, now: 10079 }) is none
+}
