@@ -135,7 +135,15 @@ These are **proved**, for any valley and any play:
 - A village's bell rings just when its own clock comes round to noon.
 - The tower is never rung twice in a day, however many days it was silent. Until the week is over, a
   ring is accepted whenever that day has had none, unless the week is being watched. Nothing that's
-  done to a week takes back a ring or a minute.
+  done to a week takes back a ring or a minute, though a reload goes back to where it was last kept.
+- A bookmark of the player's week, which has its valley, its ring times and its minute, reads back from
+  its text, and brings back that very week for as long as it's under way. So it goes on to the same
+  noons and stars. No other bookmark brings anything back, so a damaged one gives no week that's over
+  or that couldn't have been played. One whose numbers were changed to those of another possible week
+  brings back that one.
+- The function that keeps a week is never given a watched or a finished one. Keeping and forgetting
+  write only to the week's own place in storage, and bringing it back writes nothing, so none of them
+  touches the stars.
 - A watched week refuses the player's ring and stays watched. Its tower rings at no time but those of
   the valley's way, and it lets none of those go by while the week lasts. That "Show me how" begins
   such a week is only tested.
@@ -164,7 +172,8 @@ The **compiler checks** these of every handler and task, by the claims in site/s
 
 - The week that's being played is a `Play`, which can only be rung, moved on a minute or begun
   again. Each of those has one function in session.stet and one caller in game.stet, apart from the
-  week that the page opens with.
+  week that the page opens with, which is the only one that can come from a bookmark.
+- Only the passing of a minute can record a win, so opening the page can't.
 - Only the rope, the tower and the keys can spend a ring. Only the toolbar and a week's result can
   start another week. Time passes only with the frames, or by a step from the buttons or the keys.
 
@@ -179,6 +188,9 @@ These are **only tested**:
   Par is the best that a search of quarter hours found, so it may be beaten.
 - All that "The hundred valleys" says of valleys 8 to 100, in each of them, and that none is another
   mirrored or retimed. In all hundred, no building is on a mountain or in the lake.
+- When a week is kept and forgotten, which addresses bring it back, that it comes back paused and
+  silent, and its message. That includes two tabs, and storage that's full or damaged. A browser that's
+  killed outright, and not just a tab, may lose its last minute of saves, which isn't tested.
 - Painting the rings. In the first seven valleys and three more, each bell's ring is read back as it
   gets to each village, and has to be seen just where it's then heard. To the rules a village is one
   point, so each of the hundred is also tested to keep an unheard ring off all its buildings, and a
@@ -195,11 +207,12 @@ These are **only tested**:
   help or the list.
 - That no time passes by itself while the help, the list of valleys or the grid is open.
 - The layout, at widths from 320 to 1380 pixels: that the map's labels and the days' logs don't overlap,
-  and that a result's buttons don't appear where the week's were. The labels of valleys 8 to 100 are
-  tried at three widths, which include the most crowded.
+  that a close-up's days are under their own halves, that no button moves when "Your week was kept"
+  goes, and that a result's buttons don't appear where the week's were. The labels of valleys 8 to 100
+  are tried at three widths, which include the most crowded.
 
-That a valley opens within a second was measured by hand: 0.4 seconds for the page, and at most 0.2 to
-go from one valley to another.
+That a valley opens within a second was measured by hand: 0.4 seconds for the page, 0.5 with a kept
+week of seven villages at Sunday's last minute, and at most 0.2 to go from one valley to another.
 
 No rule is left to a check at run time.
 
@@ -207,6 +220,8 @@ No rule is left to a check at run time.
 
 The page uses the starter's look, icons, dialog, menus, tooltips, shortcuts, list_keys and data_table.
 It leaves out tabs, since seven valleys' names don't fit in one row, and toasts, since a week's result
-and "There's no such valley" have to stay until the player has chosen what to do next. The grid isn't
-a data_table, since it's a hundred buttons and has no rows of fields. Close-up isn't zoomable, since
-it fits the axes anew and doesn't enlarge a picture. There's no part for charts, so that's drawn here.
+and "There's no such valley" have to stay until the player has chosen what to do next, and "Your
+week was kept" until the clock moves. The grid isn't a data_table, since it's a hundred buttons and has
+no rows of fields. Close-up isn't zoomable, since it fits the axes anew and doesn't enlarge a picture.
+There's no part for charts, so that's drawn here. The kept week isn't in a storage slot, since no tab
+should follow another's week, and a forgotten one should leave nothing behind.
