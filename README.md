@@ -79,8 +79,9 @@ These must always hold:
 The first seven were drawn by hand, and the rest were found by a search. Each of those has three to
 seven villages and a ridge that hides some bell from some village. Every village hears the tower,
 directly or through others, and the hint names each that can't hear it directly. Par is 3 to 6 days,
-and never falls from valley 8 to valley 100. Silence doesn't win, and taking each day's lowest
-"Ring now" doesn't make par. The top of the page gives the valley's par, and your best once you've won.
+and never falls from valley 8 to valley 100. Silence doesn't win. Ringing each day at the quarter hour
+with the lowest "Ring now", and the earliest on a tie, doesn't make par, though a later tie or a time in
+between may. The top of the page gives the valley's par, and your best once you've won.
 
 The list has the seven and **More valleys**, which opens a grid of all hundred and pauses the week as
 the list does. None is locked. In the grid, Tab, the arrows, Home and End move about, typing a number
@@ -122,7 +123,8 @@ goes where it covers the least.
 
 The rules are in site/src/rules, and the pictures in site/src/paint.
 
-These are **proved**, for any valley and any play:
+These are **proved**, for any valley and any play. The proofs are about what the rules work out. That the
+page shows it, and that each button and key does the right thing, is only tested.
 
 - A ridge blocks just the paths that cross it or touch it, anywhere on the map. So it blocks the
   same pairs in both directions, and sound takes as long either way.
@@ -130,43 +132,39 @@ These are **proved**, for any valley and any play:
   sound has spread that far, unless the week ends first. No clock moves at any other time, or by the
   act of ringing.
 - Each nudge is toward the nearer noon, never past it, and of just the size given above for the bell
-  that was heard, rounded down to a minute. A village's nudges lead from its first noon to its
-  present one.
+  that was heard, rounded down to a minute. A village's noon is its first noon plus its nudges.
 - A village's bell rings just when its own clock comes round to noon.
 - The tower is never rung twice in a day, however many days it was silent. Until the week is over, a
   ring is accepted whenever that day has had none, unless the week is being watched. Nothing that's
   done to a week takes back a ring or a minute, though a reload goes back to where it was last kept.
-- A bookmark of the player's week, which has its valley, its ring times and its minute, reads back from
-  its text, and brings back that very week for as long as it's under way. So it goes on to the same
-  noons and stars. No other bookmark brings anything back, so a damaged one gives no week that's over
-  or that couldn't have been played. One whose numbers were changed to those of another possible week
-  brings back that one.
-- The function that keeps a week is never given a watched or a finished one. Keeping and forgetting
-  write only to the week's own place in storage, and bringing it back writes nothing, so none of them
-  touches the stars.
-- A watched week refuses the player's ring and stays watched. Its tower rings at no time but those of
-  the valley's way, and it lets none of those go by while the week lasts. That "Show me how" begins
-  such a week is only tested.
+- A week is kept as a bookmark: its valley, its ring times and its minute. The bookmark of a week that's
+  under way brings back that very week, so it goes on to the same noons and stars. That the browser
+  holds the bookmark of the week that you last played isn't proved: see the tests below.
+- A damaged bookmark never brings back a week that's over, or one that couldn't have been played. If
+  its numbers were changed to those of another possible week, it brings back that one.
+- A watched or finished week is never kept. Keeping, forgetting and bringing back a week never write to
+  the stars.
+- A watched week refuses your ring and stays watched. While it lasts, its tower rings at each of the
+  times that "Show me how" has for that valley, and at no others. That the button begins such a week is
+  only tested.
 - The noons are measured at each midnight, and every night's spread is kept. A week is won on the
   first night that they're all within 30 minutes, and otherwise lost at the end of Sunday.
-- The function that records a win is only given a week that's been won, and never a watched one. A
-  win's days are the days that were played, and the stars for that many days are as given above.
-  Adding a result to the records keeps the better one, and leaves the other valleys' alone. That these
-  steps are joined up, and reach the browser's storage, is only tested.
-- The points of a village's solid line on the chart run from its first noon to its present one, with
-  a step for each of its nudges and no others. The range that's worked out for the chart's axis holds
-  every point of the solid lines and the dotted ones.
-- A close-up's band is 30 minutes high, and holds the lines' present ends just when the noons are
-  within 30 minutes. The range that's worked out for its axis holds the band, the solid lines from its
-  first day on, and the dotted lines of the forecast that it's given. Choosing the days and that
-  forecast, and the painting, are only tested.
-- Text names a valley just when it's the digits of a number from 1 to 100, and then it names that
-  one. Reading and writing the address are only tested.
+- Only a week that you've won is recorded as a win, and never a watched one. A win's days are the days
+  that were played, and the stars for that many days are as given above. Adding a result keeps the
+  valley's better one, and leaves the other valleys' alone. That every win is recorded, with those days,
+  and reaches the browser's storage, is only tested.
+- A village's solid line on the chart runs from its first noon to its present one, with a step for each
+  of its nudges and no others. The chart's axis has room for all the solid lines and the dotted ones.
+- A close-up's band is 30 minutes high, and holds all the present noons just when they're within 30
+  minutes. Its axis has room for the band, the solid lines of its days, and the dotted lines of one
+  forecast. Which days and which forecast are only tested.
+- The digits of a number from 1 to 100 name that valley, and no other text names any.
+  Reading and writing the address are only tested.
 - The outline that cuts off a ring on the map holds just the places that the ridge hides from that
   bell. A ridge that's exactly in line with the bell gets no outline, so the tests below cover those.
-- The landings that are worked out for the dial include none after Sunday's midnight, and none once
-  the week is over. They include each that a ring now would make by that midnight. Those of a ring
-  that's already on its way, and the diamonds themselves, are only tested.
+- The dial has no landing after Sunday's midnight, and none once the week is over. It has each that a
+  ring now would make by that midnight. That it has those of a ring that's already on its way, and no
+  false ones, is only tested.
 
 The **compiler checks** these of every handler and task, by the claims in site/src/app.stet:
 
@@ -189,8 +187,10 @@ These are **only tested**:
 - All that "The hundred valleys" says of valleys 8 to 100, in each of them, and that none is another
   mirrored or retimed. In all hundred, no building is on a mountain or in the lake.
 - When a week is kept and forgotten, which addresses bring it back, that it comes back paused and
-  silent, and its message. That includes two tabs, and storage that's full or damaged. A browser that's
-  killed outright, and not just a tab, may lose its last minute of saves, which isn't tested.
+  silent, and its message. That includes two tabs in different valleys, and storage that's full or
+  damaged. No test covers the Back button, a hidden tab that was left running, two tabs that both play
+  one valley, or a browser that's killed, which may lose its last minute of saves. Each of those can
+  lose a week, as REVIEWS.md shows.
 - Painting the rings. In the first seven valleys and three more, each bell's ring is read back as it
   gets to each village, and has to be seen just where it's then heard. To the rules a village is one
   point, so each of the hundred is also tested to keep an unheard ring off all its buildings, and a
@@ -200,6 +200,8 @@ These are **only tested**:
 - The words on the map's tags, and the hours on the chart and the dial, in the first valley, and that
   a tag is as large as a name. That tags stay on the map and clear of the labels and each other is
   tested through every valley's way, by an estimate of the labels' sizes.
+- That the chart draws close noons close together, and not a day apart, so that their lines end in the
+  close-up's band.
 - The forecast and its dotted lines, saving a win, what each button and key does, and the other
   figures and pictures that the page shows. The pictures are read back at chosen pixels.
 - That pressing a button other than the bell or the tower never spends a ring. Space is compared with
