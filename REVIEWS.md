@@ -58,3 +58,53 @@ README.md names or allows each of these, and each lost a week when I tried it.
   the week" replaces Wednesday. A reload there would have brought it back.
 - **Should a week outlast a browser that's killed?** I paused on Tuesday, in a week that was a few
   seconds old, and killed Chromium. It opened with nothing kept.
+
+## 2027-01-08, a second look, at 877a975
+
+I drove the built page in headless Chromium, and looked where the review above didn't: the pictures, the
+sound, the hints and other screens. I found one small bug, which loses no data. The code hasn't changed
+since that review, so I left its bugs 1 and 2 as open, and didn't try them again.
+
+- **The pictures.** I recorded what's painted in 200 random weeks, two in each valley. The chart's steps
+  and ends, with and without Close-up, the dial's noons, hollow circles and diamonds, and the tags' words
+  all agreed with a model of my own.
+- **The hints.** All 93 that the search wrote are true by that model. "Lowest" is among quarter hours.
+- **The sound.** In valley 100's last evening and its win, each village struck its own note at its noon.
+  The real samples peaked at 0.36 of full scale. Mute and Unmute worked. I couldn't listen.
+- **The controls.** No ring or week was lost to a double click or tap on "More valleys" or a Close, at
+  eight sizes of screen. Nor was one lost by closing a popup with a click over the bell.
+- **The stars.** Wins in two tabs, one of them frozen meanwhile, were both saved. With storage full, a win
+  says that it couldn't be saved.
+- **Other devices.** With the processor six times slower, the clock kept its pace, at 7 frames a second.
+  With large letters and forced colors, the figures and buttons can still be read.
+
+### Bugs
+
+**1. The pictures go blank when the browser resets its graphics, and the ridges don't come back.**
+
+- Input: start Three Steeples and pause. Have the browser lose and restore its canvases, as it does when
+  its graphics process restarts. I started Chromium with `--enable-gpu --use-angle=swiftshader
+  --ignore-gpu-blocklist --enable-gpu-rasterization`, and sent it the DevTools command
+  `Browser.crashGpuProcess`. I forced this, and don't know how often a player would meet it.
+- Right: the map, the dial and the chart as they were, since the page is still running and the browser
+  has given its canvases back. The player aims by them, and the ridges show why a bell isn't heard.
+- Seen: all were still blank eight seconds later, with only the labels on a plain green map. On Resume,
+  the villages, the dial and the chart came back. The ridges and the rest of the land didn't, even after
+  Start over. A reload brought them back. Valley 100 went blank in the same way.
+
+### For the owner to decide
+
+- **Should the dotted lines part when a ring would bring the noons closer?** In valley 31 on Monday at
+  13:00, the noons are 12h 12m apart and "Ring now" is 8h 26m. The dotted lines fan out, and end 17h 52m
+  apart. Each ends at the right hour, and the dial is right, but the chart makes a good ring look bad.
+  It's the ring that "Show me how" gives. By my model, 16 of the hundred ways have a ring whose lines end
+  further apart than the noons will.
+- **Should a player be able to step to the times that were shown?** 95 of the ways have a ring at :15 or
+  :45. A step is ten minutes from wherever the clock stopped, so getting there takes a pause on a minute
+  that ends in 5, and a minute lasts 17 ms. Five minutes early or late is nearly always good enough, but
+  not in valley 37. Its way is 16:45, 20:45, 21:15 and 22:00. With 16:40, 20:40, 21:10 and 22:00, Thursday
+  ends 33m apart and misses par. By my model, rounding down also misses par in 48, 53 and 68, and rounding
+  up does in 27 and 75.
+- **Should the game fit a phone that's on its side?** At 844 by 390, the map is taller than the screen.
+  The page opens scrolled down to "Start the week", and the week then runs with nearly all of the map and
+  the dial out of sight. The map and the bell's button can't be seen together.
