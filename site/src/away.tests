@@ -1,0 +1,65 @@
+// A week whose page goes out of view, and comes back.
+import test_tabs { wait }
+import ./playing {
+  finish_week, minute_shown, open_at_one, open_game, play_days, read, run_to, start_between_minutes,
+  start_week, wait_until,
+}
+
+with test_tabs
+
+test "a tab that was left running comes into view paused, and spares a later week" {
+  set_time_limit(4m)
+  first = open_game("/?valley=100")
+  start_week(first)
+  wait_until(first, 60)
+  first.hide()
+  second = open_game()
+  second.click("Resume")
+  play_days(second, [420, 825, 870, 1290, 1320])
+  wait_until(second, 360)
+  second.click("Pause")
+  second.close()
+  first.show()
+  wait(30s)
+  expect read(first, "#day, #time") == "Monday | 01:00" and first.is_visible("Resume")
+  first.reload()
+  expect read(first, "#day, #time, #spread") == "Saturday | 06:00 | 1h 01m"
+  first.click("Resume")
+  play_days(first, [1320])
+  expect read(first, "#spread, .result .stars") == "16m | ★★★"
+}
+
+test "a week that's hidden is kept at that very minute" {
+  set_time_limit(120s)
+  tab = open_game()
+  start_between_minutes(tab)
+  run_to(tab, 67)
+  tab.hide()
+  expect read(open_game(), "#time") == "01:07"
+}
+
+test "hiding pauses a hurried week, which resumes at the usual pace, and a watched one too" {
+  set_time_limit(4m)
+  tab = open_at_one()
+  tab.click("Hurry")
+  wait(1s)
+  hidden_at = minute_shown(tab)
+  tab.hide()
+  wait(5s)
+  tab.show()
+  wait(5s)
+  expect hidden_at > 300 and minute_shown(tab) == hidden_at
+  tab.click("Resume")
+  wait_until(tab, hidden_at + 60)
+  wait(1s)
+  expect minute_shown(tab) == hidden_at + 120
+
+  finish_week(tab)
+  tab.click("Show me how")
+  wait_until(tab, 60)
+  tab.hide()
+  tab.show()
+  wait(5s)
+  expect read(tab, "#time") == "01:00" and tab.is_visible("Resume") and tab.is_visible("Watching")
+  expect tab.stored_keys(:local) == []
+}
