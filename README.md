@@ -53,6 +53,9 @@ the forecast says that they won't hear it "until tomorrow", or on Sunday "in tim
 
 Start over and choosing another valley end the week at once, without asking.
 
+A week whose page goes out of view pauses, whether it's running, hurrying or watched, and stays paused
+until you move it on. Showing, hiding, closing or reloading a paused tab never changes the kept week.
+
 ### The week that's kept
 
 The browser keeps the week that you're playing, and only that one. Opening the page at its valley's

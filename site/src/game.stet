@@ -1,4 +1,5 @@
 // The week that's being played, and how fast its time passes.
+import browser
 import ./address
 import ./chimes
 import ./kept
@@ -16,7 +17,7 @@ const minutes_per_step = 10
 // A running week is kept this often. It divides a day, so that every midnight is kept.
 const minutes_per_save = 10
 
-// A hidden tab gets no frames, and the player shouldn't lose the day to that.
+// A device may stall or sleep between frames, and the player shouldn't lose the day to that.
 const longest_frame_ms = 250.0
 
 pub type Pace = waiting | running | hurrying | paused
@@ -136,6 +137,11 @@ task keep_time {
       minutes_due = if @pace == pace_then { minutes_due - 1.0 } else { 0.0 }
     }
   }
+}
+
+// This listens, since a task that waited might not wake until the page was back in view.
+task follow_the_page {
+  document.on_visibilitychange(_ => if document.hidden { pause() })
 }
 
 task celebrate {

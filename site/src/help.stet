@@ -73,7 +73,8 @@ view Rules() {
     <p>
       <b>"Your week is kept."</b>
       " Reload or leave, and this browser brings it back paused. It keeps just one, and forgets it"
-      " when you start over, choose another valley or finish the week."
+      " when you start over, choose another valley or finish the week. A week also pauses when its"
+      " page goes out of view."
     </p>
   </div>
 }
