@@ -1,5 +1,6 @@
 // Two tabs of one browser, against a plain model of which week each shows and which is kept.
 import json
+import random
 import test_tabs { BrowserTab, open_blank_tab, wait }
 import ./playing { minute_shown, read, start_week }
 import ./rules/levels { Level }
@@ -9,9 +10,6 @@ import ./words { clock_time, day_names }
 with test_tabs
 
 type Move = start_or_pause | hurry | step | ring | switch_tabs | reload
-
-// So few moves can't finish a week.
-type Moves = List<Move> where it.size <= 16
 
 type Stage = waiting | paused | running
 
@@ -128,7 +126,11 @@ fn try_moves(moves: [Move], second_level: Level) {
   }
 }
 
-test "only playing moves a clock or changes the kept week" (moves: Moves, share_a_valley: Bool) {
-  set_time_limit(120s)
-  try_moves(moves, if share_a_valley { :three_steeples } else { :long_meadow })
+// A test with parameters would run 200 times, which takes five minutes in Chromium.
+test "only playing moves a clock or changes the kept week" {
+  set_time_limit(5m)
+  seed = each(0..8)
+  var rng = random.new(u64(seed))
+  moves = List.filled_by(50, _ => Move.all[rng.below(Move.all.size)])
+  try_moves(moves, if seed % 2 == 0 { :three_steeples } else { :long_meadow })
 }
