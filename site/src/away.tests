@@ -7,6 +7,8 @@ import ./playing {
 
 with test_tabs
 
+const message = "Your week was kept"
+
 test "a tab that was left running comes into view paused, and spares a later week" {
   set_time_limit(4m)
   first = open_game("/?valley=100")
@@ -62,4 +64,64 @@ test "hiding pauses a hurried week, which resumes at the usual pace, and a watch
   wait(5s)
   expect read(tab, "#time") == "01:00" and tab.is_visible("Resume") and tab.is_visible("Watching")
   expect tab.stored_keys(:local) == []
+}
+
+test "Back brings a running week back paused, and says that it was kept" {
+  set_time_limit(120s)
+  tab = open_at_one()
+  tab.visit("/?valley=6")
+  wait(5s)
+  tab.back()
+  expect read(tab, "#day, #time") == "Monday | 01:00" and tab.is_visible(message)
+  wait(30s)
+  expect read(tab, "#day, #time") == "Monday | 01:00" and tab.is_visible(message)
+}
+
+test "Back to a week that's no longer kept doesn't say that it is, and spares the one that is" {
+  set_time_limit(120s)
+  tab = open_game("/?valley=42")
+  start_week(tab)
+  wait_until(tab, 60)
+
+  // After a reload, the page that's left is already showing the message.
+  if each(false, true) { tab.reload() }
+  tab.visit("/?valley=6")
+  start_week(tab)
+  wait_until(tab, 60)
+  tab.click("Ring the bell")
+  wait_until(tab, 120)
+  tab.click("Pause")
+  tab.back()
+  before = read(tab, "#valleys, #day, #time")
+  wait(5s)
+  expect read(tab, "#valleys, #day, #time") == before and before.starts_with("42. ")
+  expect not tab.is_visible(message)
+  if each(false, true) { tab.forward() } else { tab.visit("/?valley=6") }
+  expect read(tab, "#day, #time, .rung") == "Monday | 02:00 | 01:00" and tab.is_visible(message)
+}
+
+test "Back doesn't give back a ring that was spent on the later page" {
+  set_time_limit(120s)
+  tab = open_at_one()
+  tab.visit("/?valley=1")
+  tab.click("Ring the bell")
+  wait_until(tab, 120)
+  tab.back()
+  expect read(tab, "#time, #rope") == "02:00 | Rung today at 01:00" and tab.is_visible(message)
+}
+
+test "Back leaves a watched week paused, and doesn't say that it was kept" {
+  set_time_limit(4m)
+  tab = open_game("/?valley=1")
+  start_week(tab)
+  finish_week(tab)
+  tab.click("Show me how")
+  wait_until(tab, 60)
+  tab.visit("/?valley=6")
+  tab.back()
+  wait(5s)
+
+  // A browser that loads the page again has no watched week to show.
+  expect read(tab, "#time") == if tab.is_visible("Watching") { "01:00" } else { "00:00" }
+  expect not tab.is_visible(message) and tab.stored_keys(:local) == []
 }
