@@ -9,14 +9,26 @@ import ./words { clock_time, day_names }
 
 with test_tabs
 
-type Move = start_or_pause | hurry | step | ring | switch_tabs | reload
+type Move = start_or_pause | hurry | step | ring | switch_tabs | reload | leave | back
 
 type Stage = waiting | paused | running
 
 // What a tab should show.
-data Screen { level: Level, stage: Stage = :waiting, rings: List<Int> = [], now: Int = 0 }
+data Screen {
+  level: Level,
+  stage: Stage = :waiting,
+  rings: List<Int> = [],
+  now: Int = 0,
+  says_kept: Bool = false,
+}
 
-data Browser { tabs: List<BrowserTab>, screens: List<Screen>, front: Int = 0, kept: Screen? = none }
+data Browser {
+  tabs: List<BrowserTab>,
+  screens: List<Screen>,
+  histories: List<List<Screen>> = [[], []],
+  front: Int = 0,
+  kept: Screen? = none,
+}
 
 fn now_in(tab: BrowserTab) -> Int {
   day = day_names.find(read(tab, "#day")) else panic("no day")
@@ -26,13 +38,14 @@ fn now_in(tab: BrowserTab) -> Int {
 // The front tab's page has just loaded, at this valley's address.
 fn Browser.arrive(edit self, level: Level) {
   @screens[@front] = match @kept {
-    some(kept) if kept.level == level => Screen { ..kept, stage: :paused }
+    some(kept) if kept.level == level => Screen { ..kept, stage: :paused, says_kept: true }
     else => Screen { level }
   }
 }
 
 fn Browser.play_on(edit self, stage: Stage) {
   @screens[@front].stage = stage
+  @screens[@front].says_kept = false
   @kept = @screens[@front]
 }
 
@@ -40,7 +53,21 @@ fn Browser.stop(edit self) {
   if @screens[@front].stage == :running { @play_on(:paused) }
 }
 
-fn Browser.make(edit self, move: Move) {
+// The browser may have held on to the page or loaded it again, so one with no kept week may wait.
+fn Browser.return_to(edit self, left: Screen) {
+  is_waiting = @tabs[@front].is_visible("Start the week")
+  if left.stage != :waiting and @kept?.level == left.level {
+    @arrive(left.level)
+  } else if is_waiting {
+    @screens[@front] = Screen { level: left.level }
+  } else if left.stage == :waiting {
+    @arrive(left.level)
+  } else {
+    @screens[@front] = Screen { ..left, says_kept: false }
+  }
+}
+
+fn Browser.make(edit self, move: Move, destination: Level) {
   (tab, screen) = (@tabs[@front], @screens[@front])
   match move {
     :switch_tabs => {
@@ -53,6 +80,18 @@ fn Browser.make(edit self, move: Move) {
       tab.reload()
       @stop()
       @arrive(screen.level)
+    }
+    :leave => {
+      // Going to the very same address would add nothing to the history.
+      tab.visit("/?valley={destination.number()}&page={@histories[@front].size}")
+      @stop()
+      @histories[@front].push(@screens[@front])
+      @arrive(destination)
+    }
+    :back => if @histories[@front].pop() is some(left) {
+      tab.back()
+      @stop()
+      @return_to(left)
     }
     _ if screen.stage == :waiting => {
       start_week(tab)
@@ -97,6 +136,7 @@ fn Browser.compare(self) {
     expect read(tab, ".rung") == screen.rings.map(clock_time).join(" | ")
     expect tab.is_visible("Start the week") == (screen.stage == :waiting)
     expect tab.is_visible("Resume") == (screen.stage == :paused)
+    expect tab.is_visible("Your week was kept") == screen.says_kept
   }
 
   stored = @tabs[0].stored(:local, "week")
@@ -107,8 +147,14 @@ fn Browser.compare(self) {
   expect 0 <= kept.now - mark.now <= (if kept.stage == :running { 9 } else { 0 })
 }
 
-fn try_moves(moves: [Move], second_level: Level) {
-  screens: List<Screen> = [Screen { level: :three_steeples }, Screen { level: second_level }]
+// With only two valleys, the tabs and the kept week are often in the same one.
+const valleys: List<Level> = [:three_steeples, :long_meadow]
+
+// A test with parameters would run 200 times, which takes five minutes in Chromium.
+test "only playing moves a clock or changes the kept week" {
+  set_time_limit(5m)
+  var rng = random.new(u64(each(0..8)))
+  screens = List.filled_by(2, _ => Screen { level: valleys[rng.below(2)] })
   tabs = screens.map(screen => {
     tab = open_blank_tab()
     tab.resize(390, 800)
@@ -119,18 +165,9 @@ fn try_moves(moves: [Move], second_level: Level) {
 
   tabs[1].hide()
   var browser = Browser { tabs, screens }
-  for move in moves {
-    browser.make(move)
+  for _ in 0..50 {
+    browser.make(Move.all[rng.below(Move.all.size)], valleys[rng.below(2)])
     browser.let_time_pass()
     browser.compare()
   }
-}
-
-// A test with parameters would run 200 times, which takes five minutes in Chromium.
-test "only playing moves a clock or changes the kept week" {
-  set_time_limit(5m)
-  seed = each(0..8)
-  var rng = random.new(u64(seed))
-  moves = List.filled_by(50, _ => Move.all[rng.below(Move.all.size)])
-  try_moves(moves, if seed % 2 == 0 { :three_steeples } else { :long_meadow })
 }
