@@ -63,6 +63,10 @@ number, or with no number, brings it back paused and without a sound. It says "Y
 until the clock moves again. A paused week comes back at that very minute. A running one may be up to
 ten minutes earlier, but is never before its last ring or its last midnight.
 
+After Back or Forward, a week that was under way is paused. If the kept week is in its valley, the page
+shows that one, as a reload would, and says "Your week was kept". Otherwise it says nothing, and the
+valley may be waiting to start instead.
+
 Start over, choosing another valley and the week's end all forget it. Any other address opens as if
 nothing were kept, and nothing that you do there touches the kept week until you start a new one. That
 includes Start over and choosing a valley, even the kept week's own, which then waits to start.

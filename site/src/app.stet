@@ -25,10 +25,14 @@ claim never uses Play.ring except [game.ring]
 claim never uses Play.tick except [game.pass_minute]
 claim never uses Play.new except [game.visit, session.first_play]
 claim never uses Play.resume except [kept.bring_back]
+claim never uses session.resume except [game.come_back]
 
 // Only the player's own controls spend a ring or give up a week, and time passing does neither.
 claim never uses game.ring except [Rope, map_view.Tower, keyboard.press]
 claim never uses game.visit except [Toolbar, Result]
+
+// The kept week takes the place of the page's own only when the player comes back to it.
+claim never uses game.come_back except [game.follow_the_page]
 
 // Time passes only with the frames, or by a step that the player asks for.
 claim never uses game.pass_minute except [game.keep_time, game.step]

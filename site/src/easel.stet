@@ -4,7 +4,7 @@ import ./game
 import ./paint/shapes { Pen, fit_to_screen }
 
 // This changes whenever a picture would, so a paused game paints nothing.
-live edition = (game.level, game.current.now, game.current.peals.size, game.festival_minutes)
+live edition = (game.level, game.current.now, game.current.rings(), game.festival_minutes)
 
 pub fn keep_painted(canvas: HTMLCanvasElement, paint: fn(Pen)) {
   pen = canvas.get_context("2d") else return

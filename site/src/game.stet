@@ -51,6 +51,12 @@ pub fn visit(chosen: Level, is_watched: Bool = false) {
   @festival_minutes = 0
 }
 
+// Brings back the kept week, paused, if it's in the valley that's open.
+fn come_back() {
+  @is_just_back = session.resume(@level)
+  if @is_just_back { @pace = :paused }
+}
+
 pub fn start_or_pause() {
   if @is_over { return }
   chimes.wake()
@@ -142,6 +148,12 @@ task keep_time {
 // This listens, since a task that waited might not wake until the page was back in view.
 task follow_the_page {
   document.on_visibilitychange(_ => if document.hidden { pause() })
+  window.on_pagehide(_ => pause())
+
+  // Back and Forward may show the page as it was left, though another has played on since.
+  window.on_pageshow(event => if event.persisted and @is_under_way and not @is_watching {
+    come_back()
+  })
 }
 
 task celebrate {

@@ -9,13 +9,14 @@ import ./rules/play { Bookmark, Play }
 const key = "week"
 
 // The week that the page opened with, if it was a kept one.
-pub var brought_back = bring_back()
+pub var brought_back = bring_back(address.allows)
 
-fn bring_back() -> Play? {
+// The kept week, if there is one and its valley is wanted.
+pub fn bring_back(is_wanted: fn(Level) -> Bool) -> Play? {
   claim Storage.set never called
 
   resumed = try Play.resume(try stored())
-  if address.allows(resumed.level) { resumed } else { none }
+  if is_wanted(resumed.level) { resumed } else { none }
 }
 
 fn stored() -> Bookmark? { json.try_decode<Bookmark>(try Storage.get(:local, key)) }

@@ -1,5 +1,5 @@
 // The one Play that counts. Only this file can assign to it, so no other can put back an old one.
-// Keep the file to these three changes, and put the code that decides on them in game.stet.
+// Keep the file to these four changes, and put the code that decides on them in game.stet.
 import ./address
 import ./kept
 import ./records
@@ -17,6 +17,18 @@ pub fn begin(level: Level, is_watched: Bool) {
   claim @play.is_watched == is_watched
 
   @play = Play(level, is_watched)
+}
+
+// Takes up the kept week, if it's in this valley.
+pub fn resume(level: Level) -> Bool {
+  claim if result {
+    @play.level == level and @play.week.outcome == :undecided and not @play.is_watched
+  } else {
+    identical(@play, old @play)
+  }
+
+  @play = kept.bring_back(it => it == level) else return false
+  true
 }
 
 pub fn ring() -> Bool {
