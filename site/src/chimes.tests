@@ -165,7 +165,13 @@ test "coming back to a week makes no sound, and the next bell sounds as ever"
   wait_until(tab, 645)
   tab.click("Pause")
   expect Speaker.pitches() == [tower, alder]
-  tab.reload()
+  if each("reload", "choose") == "reload" {
+    tab.reload()
+  } else {
+    tab.visit("/?valley=6")
+    visit_valley(tab, "Three Steeples")
+  }
+
   wait(5s)
   expect Speaker.pitches() == [tower, alder]
   tab.click("Resume")

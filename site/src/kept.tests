@@ -1,19 +1,13 @@
 // Leaving a week and coming back to it, from the page.
 import test_tabs { BrowserTab, css, open_tab, wait }
 import ./playing {
-  finish_day, finish_week, minute_shown, open_at_one, open_game, open_grid, play_days, read, run_to,
+  finish_day, finish_week, is_waiting, minute_shown, open_at_one, open_game, open_grid, play_days, read, run_to,
   start_between_minutes, start_week, visit_valley, wait_until, window_widths,
 }
 
 with test_tabs
 
 const message = "Your week was kept"
-
-fn is_waiting(tab: BrowserTab) -> Bool {
-  tab.is_visible("Start the week")
-    and not tab.is_visible(message)
-    and read(tab, "#day, #time, .rung") == "Monday | 00:00"
-}
 
 fn pause_at(tab: BrowserTab, minute: Int) {
   wait_until(tab, minute)

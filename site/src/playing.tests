@@ -12,6 +12,12 @@ pub fn start_week(tab: BrowserTab) { tab.click("Start the week") }
 
 pub fn read(tab: BrowserTab, selector: Str) -> Text { tab.texts(css(selector)).join(" | ") }
 
+pub fn is_waiting(tab: BrowserTab) -> Bool {
+  tab.is_visible("Start the week")
+    and not tab.is_visible("Your week was kept")
+    and read(tab, "#day, #time, .rung") == "Monday | 00:00"
+}
+
 pub fn minute_shown(tab: BrowserTab) -> Int { minute_of(read(tab, "#time")) }
 
 pub fn minute_of(time: Str) -> Int {
