@@ -2,14 +2,14 @@
 import json
 import random
 import test_tabs { BrowserTab, open_blank_tab, wait }
-import ./playing { minute_shown, read, start_week }
+import ./playing { minute_shown, read, start_week, visit_valley }
 import ./rules/levels { Level }
 import ./rules/play { Bookmark }
 import ./words { clock_time, day_names }
 
 with test_tabs
 
-type Move = start_or_pause | hurry | step | ring | switch_tabs | reload | leave | back
+type Move = start_or_pause | hurry | step | ring | switch_tabs | reload | leave | back | choose
 
 type Stage = waiting | paused | running
 
@@ -35,7 +35,7 @@ fn now_in(tab: BrowserTab) -> Int {
   day * 1440 + minute_shown(tab)
 }
 
-// The front tab's page has just loaded, at this valley's address.
+// The front tab has just come to this valley, by whatever way.
 fn Browser.arrive(edit self, level: Level) {
   @screens[@front] = match @kept {
     some(kept) if kept.level == level => Screen { ..kept, stage: :paused, says_kept: true }
@@ -51,6 +51,11 @@ fn Browser.play_on(edit self, stage: Stage) {
 
 fn Browser.stop(edit self) {
   if @screens[@front].stage == :running { @play_on(:paused) }
+}
+
+fn Browser.give_up(edit self) {
+  screen = @screens[@front]
+  if screen.stage != :waiting and @kept?.level == screen.level { @kept = none }
 }
 
 // The browser may have held on to the page or loaded it again, so one with no kept week may wait.
@@ -92,6 +97,13 @@ fn Browser.make(edit self, move: Move, destination: Level) {
       tab.back()
       @stop()
       @return_to(left)
+    }
+    :choose => {
+      visit_valley(tab, destination.title)
+      @stop()
+      if destination == screen.level { return }
+      @give_up()
+      @arrive(destination)
     }
     _ if screen.stage == :waiting => {
       start_week(tab)
