@@ -59,17 +59,19 @@ until you move it on. Showing, hiding, closing or reloading a paused tab never c
 ### The week that's kept
 
 The browser keeps the week that you're playing, and only that one. Opening the page at its valley's
-number, or with no number, brings it back paused and without a sound. It says "Your week was kept"
-until the clock moves again. A paused week comes back at that very minute. A running one may be up to
-ten minutes earlier, but is never before its last ring or its last midnight.
+number, or with no number, brings it back paused and without a sound. So does going to its valley from
+another, by the list, the grid or Next valley. It says "Your week was kept" until the clock moves again.
+A paused week comes back at that very minute. A running one may be up to ten minutes earlier, but is
+never before its last ring or its last midnight. Start over, Play again, Try again, Show me how and Your
+turn always begin afresh, and choosing the valley that's already open leaves its week as it is.
 
 After Back or Forward, a week that was under way is paused. If the kept week is in its valley, the page
 shows that one, as a reload would, and says "Your week was kept". Otherwise it says nothing, and the
 valley may be waiting to start instead.
 
 Start over, choosing another valley and the week's end all forget it. Any other address opens as if
-nothing were kept, and nothing that you do there touches the kept week until you start a new one. That
-includes Start over and choosing a valley, even the kept week's own, which then waits to start.
+nothing were kept, and nothing that you do there touches the kept week until you start a new one or
+bring it back.
 
 A week that's watched isn't kept. With several tabs, the kept week is the one that was last played, and
 giving up a week doesn't forget one in another valley. If the browser won't keep the week, or what it

@@ -32,7 +32,7 @@ claim never uses game.ring except [Rope, map_view.Tower, keyboard.press]
 claim never uses game.visit except [Toolbar, Result]
 
 // The kept week takes the place of the page's own only when the player comes back to it.
-claim never uses game.come_back except [game.follow_the_page]
+claim never uses game.come_back except [game.follow_the_page, game.go_to]
 
 // Time passes only with the frames, or by a step that the player asks for.
 claim never uses game.pass_minute except [game.keep_time, game.step]

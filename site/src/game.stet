@@ -51,6 +51,12 @@ pub fn visit(chosen: Level, is_watched: Bool = false) {
   @festival_minutes = 0
 }
 
+// Goes to another valley, as its address would.
+pub fn go_to(chosen: Level) {
+  visit(chosen)
+  come_back()
+}
+
 // Brings back the kept week, paused, if it's in the valley that's open.
 fn come_back() {
   @is_just_back = session.resume(@level)

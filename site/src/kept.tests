@@ -1,8 +1,8 @@
 // Leaving a week and coming back to it, from the page.
 import test_tabs { BrowserTab, css, open_tab, wait }
 import ./playing {
-  finish_day, finish_week, is_waiting, minute_shown, open_at_one, open_game, open_grid, play_days, read, run_to,
-  start_between_minutes, start_week, visit_valley, wait_until, window_widths,
+  finish_day, finish_week, is_waiting, minute_shown, open_at_one, open_game, open_grid, play_days,
+  read, run_to, start_between_minutes, start_week, visit_valley, wait_until, window_widths,
 }
 
 with test_tabs
@@ -175,7 +175,7 @@ test "nothing that's done before a new week starts touches the kept one" {
   tab.visit(each("/?valley=6", "/?valley=abc"))
   expect is_waiting(tab)
   tab.click("Start over")
-  for title in ["All Hours", "Three Steeples", "Seven Bells"] {
+  for title in ["All Hours", "The Long Meadow", "Seven Bells"] {
     visit_valley(tab, title)
     expect is_waiting(tab)
   }

@@ -59,7 +59,7 @@ pub view Result() {
         <button on.click={game.visit(game.level)}>"Play again"</button>
         if @days > game.level.par { <button on.click={show_how()}>"Show me how"</button> }
         if game.level.next() is some(next) {
-          <button class="primary" on.click={game.visit(next)}>"Next valley"</button>
+          <button class="primary" on.click={game.go_to(next)}>"Next valley"</button>
         }
       </footer>
     } else {

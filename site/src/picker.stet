@@ -16,7 +16,7 @@ fn offer_to_game(event: KeyEvent) {
 
 // Choosing the valley that's being played keeps its week.
 fn choose(level: Level) {
-  if level == game.level { address.show(level) } else { game.visit(level) }
+  if level == game.level { address.show(level) } else { game.go_to(level) }
 }
 
 pub view ValleyPicker() {
