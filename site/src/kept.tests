@@ -1,5 +1,5 @@
 // Leaving a week and coming back to it, from the page.
-import test_tabs { BrowserTab, css, open_tab, wait }
+import test_tabs { BrowserTab, css, open_blank_tab, open_tab, wait }
 import ./playing {
   finish_day, finish_week, is_waiting, minute_shown, open_at_one, open_game, open_grid, play_days,
   read, run_to, start_between_minutes, start_week, visit_valley, wait_until, window_widths,
@@ -210,6 +210,63 @@ test "with two tabs, the week that was played last is kept, and neither follows 
   first.press("escape")
   first.click("Start over")
   expect read(open_tab("/"), "#valleys, #time") == "6. The Night Bell | 04:00"
+}
+
+test "giving up an old week spares the one that another tab has played on to" {
+  set_time_limit(4m)
+  firsts = List.filled_by(2, _ => open_blank_tab())
+  second = open_game("/?valley=100")
+  start_week(second)
+  pause_at(second, 60)
+  for tab in firsts {
+    tab.set_frame_rate(4)
+    tab.visit("/")
+    expect read(tab, "#valleys, #day, #time") == "100. High Noon | Monday | 01:00"
+    tab.hide()
+  }
+
+  second.click("Resume")
+  play_days(second, [420, 825, 870, 1290, 1320])
+  pause_at(second, 360)
+  for i, first in firsts {
+    first.show()
+    if i == 0 { first.click("Start over") } else { visit_valley(first, "Three Dales") }
+    expect is_waiting(first)
+    second.reload()
+    expect read(second, "#day, #time") == "Saturday | 06:00"
+  }
+
+  second.click("Start over")
+  second.reload()
+  expect read(second, "#valleys") == "100. High Noon" and is_waiting(second)
+}
+
+test "giving up a week spares another tab's, even one that's at the same minute of the same valley" {
+  set_time_limit(120s)
+  first = open_at_one()
+  first.click("Pause")
+  second = open_game()
+  second.click("Start over")
+  start_week(second)
+  pause_at(second, 60)
+  first.click("Start over")
+  second.reload()
+  expect read(second, "#time") == "01:00" and second.is_visible(message)
+}
+
+test "a week's last step doesn't forget the one that another tab has started since" {
+  set_time_limit(120s)
+  first = open_blank_tab()
+  first.store(:local, "week", `{"valley":"three_steeples","rings":[],"now":10075}`)
+  first.visit("/")
+  second = open_game()
+  second.click("Start over")
+  start_week(second)
+  pause_at(second, 60)
+  first.click("10 min")
+  expect first.is_visible("Try again")
+  second.reload()
+  expect read(second, "#day, #time") == "Monday | 01:00"
 }
 
 test "watching keeps nothing, and leaves another tab's week alone" {
