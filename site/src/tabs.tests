@@ -9,7 +9,17 @@ import ./words { clock_time, day_names }
 
 with test_tabs
 
-type Move = start_or_pause | hurry | step | ring | switch_tabs | reload | leave | back | choose
+type Move =
+  | start_or_pause
+  | hurry
+  | step
+  | ring
+  | switch_tabs
+  | reload
+  | leave
+  | back
+  | choose
+  | start_over
 
 type Stage = waiting | paused | running
 
@@ -20,6 +30,7 @@ data Screen {
   rings: List<Int> = [],
   now: Int = 0,
   says_kept: Bool = false,
+  has_other_played: Bool = false,
 }
 
 data Browser {
@@ -46,6 +57,8 @@ fn Browser.arrive(edit self, level: Level) {
 fn Browser.play_on(edit self, stage: Stage) {
   @screens[@front].stage = stage
   @screens[@front].says_kept = false
+  @screens[@front].has_other_played = false
+  @screens[1 - @front].has_other_played = true
   @kept = @screens[@front]
 }
 
@@ -55,7 +68,8 @@ fn Browser.stop(edit self) {
 
 fn Browser.give_up(edit self) {
   screen = @screens[@front]
-  if screen.stage != :waiting and @kept?.level == screen.level { @kept = none }
+  if screen.stage == :waiting or screen.has_other_played { return }
+  if @kept?.level == screen.level { @kept = none }
 }
 
 // The browser may have held on to the page or loaded it again, so one with no kept week may wait.
@@ -104,6 +118,11 @@ fn Browser.make(edit self, move: Move, destination: Level) {
       if destination == screen.level { return }
       @give_up()
       @arrive(destination)
+    }
+    :start_over => {
+      tab.click("Start over")
+      @give_up()
+      @screens[@front] = Screen { level: screen.level }
     }
     _ if screen.stage == :waiting => {
       start_week(tab)
@@ -163,7 +182,7 @@ fn Browser.compare(self) {
 const valleys: List<Level> = [:three_steeples, :long_meadow]
 
 // A test with parameters would run 200 times, which takes five minutes in Chromium.
-test "only playing moves a clock or changes the kept week" {
+test "only playing moves a clock or replaces the kept week, and only giving it up forgets it" {
   set_time_limit(5m)
   var rng = random.new(u64(each(0..8)))
   screens = List.filled_by(2, _ => Screen { level: valleys[rng.below(2)] })
