@@ -69,12 +69,13 @@ After Back or Forward, a week that was under way is paused. If the kept week is 
 shows that one, as a reload would, and says "Your week was kept". Otherwise it says nothing, and the
 valley may be waiting to start instead.
 
-Start over, choosing another valley and the week's end all forget it. Any other address opens as if
+Start over, choosing another valley and the week's end all forget it, but only if no other tab has
+played since this one last played it or brought it back. Any other address opens as if
 nothing were kept, and nothing that you do there touches the kept week until you start a new one or
 bring it back.
 
-A week that's watched isn't kept. With several tabs, the kept week is the one that was last played, and
-giving up a week doesn't forget one in another valley. If the browser won't keep the week, or what it
+A week that's watched isn't kept. With several tabs, starting or playing on in any of them makes its
+week the kept one. If the browser won't keep the week, or what it
 kept isn't a week that could be under way, the page opens as if nothing were kept, and says nothing.
 
 These must always hold:

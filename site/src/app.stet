@@ -25,6 +25,7 @@ claim never uses Play.ring except [game.ring]
 claim never uses Play.tick except [game.pass_minute]
 claim never uses Play.new except [game.visit, session.first_play]
 claim never uses Play.resume except [kept.bring_back]
+claim never uses kept.take_up except [session.resume]
 claim never uses session.resume except [game.come_back]
 
 // Only the player's own controls spend a ring or give up a week, and time passing does neither.

@@ -130,7 +130,7 @@ fn keep_week() {
 }
 
 fn forget_week() {
-  if not session.play.is_watched { kept.forget(@level) }
+  if not session.play.is_watched { kept.forget() }
 }
 
 task keep_time {

@@ -8,32 +8,58 @@ import ./rules/play { Bookmark, Play }
 
 const key = "week"
 
+// Each save has a random stamp, since two tabs can play their way to the very same bookmark.
+const stamp_key = "week_stamp"
+const stamps = 1_000_000_000_000_000
+
+data Entry { bookmark: Text?, stamp: Text? }
+
 // The week that the page opened with, if it was a kept one.
 pub var brought_back = bring_back(address.allows)
 
-// The kept week, if there is one and its valley is wanted.
-pub fn bring_back(is_wanted: fn(Level) -> Bool) -> Play? {
+// What this page last saved or brought back. If the browser holds anything else, it's another
+// tab's.
+var own: Entry? = if @brought_back is none { none } else { stored() }
+
+fn stored() -> Entry {
+  Entry { bookmark: Storage.get(:local, key), stamp: Storage.get(:local, stamp_key) }
+}
+
+fn bring_back(is_wanted: fn(Level) -> Bool) -> Play? {
   claim Storage.set never called
 
-  resumed = try Play.resume(try stored())
+  resumed = try Play.resume(try json.try_decode<Bookmark>(try stored().bookmark))
   if is_wanted(resumed.level) { resumed } else { none }
 }
 
-fn stored() -> Bookmark? { json.try_decode<Bookmark>(try Storage.get(:local, key)) }
+// Makes the kept week this page's own, if it's in this valley.
+pub fn take_up(level: Level) -> Play? {
+  claim Storage.set never called
+
+  resumed = try bring_back(it => it == level)
+  @own = stored()
+  resumed
+}
 
 pub fn save(played: Play) {
   proved require played.week.outcome == :undecided and not played.is_watched
-  claim before Storage.set(_, written, _) { written == "week" }
+  claim before Storage.set(_, written, _) { written is "week" | "week_stamp" }
+
+  is_saved = Storage.set(:local, stamp_key, "{Random.below(stamps)}")
+    and Storage.set(:local, key, json.encode(played.bookmark()))
 
   // An older bookmark mustn't outlast a save that's refused, or it would take back the rings since.
-  if not Storage.set(:local, key, json.encode(played.bookmark())) { erase() }
+  if not is_saved { erase() }
+  @own = stored()
 }
 
-// A week in any other valley is another tab's, and stays.
-pub fn forget(level: Level) {
-  claim before Storage.set(_, written, _) { written == "week" }
+pub fn forget() {
+  claim before Storage.set(_, written, _) { written is "week" | "week_stamp" }
 
-  if stored()?.valley == level.name { erase() }
+  if @own == stored() { erase() }
 }
 
-fn erase() { _ = Storage.set(:local, key, none) }
+fn erase() {
+  _ = Storage.set(:local, key, none)
+  _ = Storage.set(:local, stamp_key, none)
+}

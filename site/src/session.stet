@@ -27,7 +27,7 @@ pub fn resume(level: Level) -> Bool {
     identical(@play, old @play)
   }
 
-  @play = kept.bring_back(it => it == level) else return false
+  @play = kept.take_up(level) else return false
   true
 }
 
