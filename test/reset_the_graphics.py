@@ -17,6 +17,9 @@ const frame = () => new Promise(requestAnimationFrame)
 const restored = new Set()
 addEventListener("contextrestored", event => restored.add(event.target), true)
 
+const is_blank = canvas =>
+  canvas.getContext("2d").getImageData(0, 0, canvas.width, canvas.height).data.every(byte => !byte)
+
 // Frames are counted, and not seconds, so that a busy machine doesn't fail the test.
 async function pictures() {
   for (let i = 0; i < 3; i++) await frame()
@@ -89,6 +92,10 @@ class Page:
         assert "exceptionDetails" not in reply, reply
         return reply["result"].get("value")
 
+    def press(self, label):
+        buttons = "[...document.querySelectorAll('button')]"
+        self.run(f"{buttons}.find(button => button.textContent == '{label}').click()")
+
     def wait_until(self, condition):
         deadline = time.monotonic() + 60
         while not self.run(condition):
@@ -97,17 +104,35 @@ class Page:
 
 
 def check(browser, site):
-    page = Page(browser, site, kept_at=780)
-    assert page.run("read('#time')") == "13:00"
-    before = page.run("pictures()")
-    assert sorted(before) == ["chart", "dial", "life", "scenery"]
+    pages = {
+        "waiting": Page(browser, site),
+        "paused": Page(browser, site, kept_at=780),
+        "over": Page(browser, site, kept_at=10079),
+        "running": Page(browser, site, kept_at=780),
+    }
+    pages["paused"].run("document.querySelector('[role=switch]').click()")
+    pages["over"].press("10 min")
+    pages["over"].wait_until("read('.result') != null")
+    before = {state: page.run("pictures()") for state, page in pages.items()}
+    pages["running"].press("Resume")
 
     browser.call("Browser.crashGpuProcess")
-    page.wait_until("canvases().every(canvas => restored.has(canvas))")
-    after = page.run("pictures()")
-    changed = [name for name in before if after[name] != before[name]]
-    assert not changed, f"These aren't as they were: {changed}"
-    assert page.run("[read('#time'), read('.pacing button')]") == ["13:00", "Resume"]
+    wrong = []
+    for state, page in pages.items():
+        page.wait_until("canvases().every(canvas => restored.has(canvas))")
+        after = page.run("pictures()")
+        assert sorted(after) == ["chart", "dial", "life", "scenery"]
+        for name in after:
+            if state == "running" and name != "scenery":
+                is_right = not page.run(f"is_blank(document.getElementById('{name}'))")
+            else:
+                is_right = after[name] == before[state][name]
+            if not is_right:
+                wrong.append(f"{state} {name}")
+
+    assert not wrong, f"These aren't as they should be: {', '.join(wrong)}"
+    assert pages["paused"].run("[read('#time'), read('.pacing button')]") == ["13:00", "Resume"]
+    assert pages["running"].run("read('.pacing button')") == "Pause"
 
 
 server = http.server.ThreadingHTTPServer(
