@@ -129,6 +129,9 @@ A tag such as "55m later" is as large as the villages' names, and goes where it 
 steeple or other tag. If a village has no such place left, its older tags are left out, and its newest
 goes where it covers the least.
 
+If the browser resets its graphics, the map, the dial and the chart are painted again as they were, with
+nothing pressed.
+
 ## The rules, and how they're kept
 
 The rules are in site/src/rules, and the pictures in site/src/paint.

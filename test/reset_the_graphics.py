@@ -110,9 +110,11 @@ def check(browser, site):
         "over": Page(browser, site, kept_at=10079),
         "running": Page(browser, site, kept_at=780),
     }
-    pages["paused"].run("document.querySelector('[role=switch]').click()")
     pages["over"].press("10 min")
     pages["over"].wait_until("read('.result') != null")
+
+    # This gives the chart a new canvas. Chromium smooths a few pixels differently on a used one.
+    pages["over"].press("Close-up")
     before = {state: page.run("pictures()") for state, page in pages.items()}
     pages["running"].press("Resume")
 

@@ -6,7 +6,7 @@ import ./paint/colors { village_color }
 import ./paint/festival
 import ./paint/labels
 import ./paint/life
-import ./paint/shapes { Pen, fit_to_screen }
+import ./paint/shapes { Pen }
 import ./paint/scenery
 import ./paint/spot { Spot, spot_of, xy }
 import ./rules/land
@@ -77,9 +77,5 @@ fn paint_life(pen: Pen) {
 }
 
 fn show_scenery(canvas: HTMLCanvasElement) {
-  pen = canvas.get_context("2d") else return
-  loop {
-    if fit_to_screen(canvas) { scenery.paint(pen, game.current.valley) }
-    _ = await Window.next_frame()
-  }
+  await keep_painted(canvas, pen => scenery.paint(pen, game.current.valley), is_still: true)
 }
