@@ -65,23 +65,23 @@ A paused week comes back at that very minute. A running one may be up to ten min
 never before its last ring or its last midnight. Start over, Play again, Try again, Show me how and Your
 turn always begin afresh, and choosing the valley that's already open leaves its week as it is.
 
-After Back or Forward, a week that was under way is paused. If the kept week is in its valley, the page
-shows that one, as a reload would, and says "Your week was kept". Otherwise it says nothing, and the
-valley may be waiting to start instead.
+Any other address opens as if nothing were kept, and nothing that you do there touches the kept week
+until you start a new one or bring it back. After Back or Forward, a week that was under way is paused.
+If the kept week is in its valley, the page shows that one, as a reload would, and says "Your week was
+kept". Otherwise, or if it was being watched, there's no message, and the valley may wait to start.
 
-Start over, choosing another valley and the week's end all forget it, but only if no other tab has
-played since this one last played it or brought it back. Any other address opens as if
-nothing were kept, and nothing that you do there touches the kept week until you start a new one or
-bring it back.
-
-A week that's watched isn't kept. With several tabs, starting or playing on in any of them makes its
-week the kept one. If the browser won't keep the week, or what it
-kept isn't a week that could be under way, the page opens as if nothing were kept, and says nothing.
+Starting or playing on in any tab makes its week the kept one. Start over, choosing another valley and
+the week's end forget it, but only if no other tab has played since this one last played it or brought
+it back. A week that's watched isn't kept. If the browser won't keep the week, or what it kept isn't a
+week that could be under way, the page opens as if nothing were kept, and says nothing.
 
 These must always hold:
 
-- Leaving and coming back doesn't change how a week turns out: the same ring times give the same
-  noons each night, and the same stars.
+- The kept week is replaced only when you start or play another, and forgotten only when you give up or
+  finish that very week, unless the browser won't keep it.
+- No time passes in a week that's out of view, or after it comes back until you move it on.
+- However a week comes back, its spent rings stay spent, and the same ring times give the same noons
+  each night, and the same stars.
 - Stars that are already saved are kept, even if the kept week is damaged.
 
 ### The hundred valleys
@@ -132,6 +132,15 @@ goes where it covers the least.
 If the browser resets its graphics, the map, the dial and the chart are painted again as they were, with
 nothing pressed.
 
+### Limits
+
+- A browser that's killed may lose its last saves.
+- Two windows that run side by side take turns at being kept.
+- When the noons are far apart, the chart's dotted lines may part though the ring brings the noons
+  closer, so trust "Ring now".
+- A step is always ten minutes, so it may not land on a time that "Show me how" gave.
+- A phone is meant to be held upright.
+
 ## The rules, and how they're kept
 
 The rules are in site/src/rules, and the pictures in site/src/paint.
@@ -149,7 +158,7 @@ page shows it, and that each button and key does the right thing, is only tested
 - A village's bell rings just when its own clock comes round to noon.
 - The tower is never rung twice in a day, however many days it was silent. Until the week is over, a
   ring is accepted whenever that day has had none, unless the week is being watched. Nothing that's
-  done to a week takes back a ring or a minute, though a reload goes back to where it was last kept.
+  done to a week takes back a ring or a minute, though coming back to it goes to where it was last kept.
 - A week is kept as a bookmark: its valley, its ring times and its minute. The bookmark of a week that's
   under way brings back that very week, so it goes on to the same noons and stars. That the browser
   holds the bookmark of the week that you last played isn't proved: see the tests below.
@@ -181,9 +190,10 @@ page shows it, and that each button and key does the right thing, is only tested
 
 The **compiler checks** these of every handler and task, by the claims in site/src/app.stet:
 
-- The week that's being played is a `Play`, which can only be rung, moved on a minute or begun
-  again. Each of those has one function in session.stet and one caller in game.stet, apart from the
-  week that the page opens with, which is the only one that can come from a bookmark.
+- The week that's being played is a `Play`, which can only be rung, moved on a minute, begun again or
+  replaced by the kept one. Each of those has one function in session.stet and one caller in game.stet,
+  apart from the week that the page opens with. After that, only going to a valley and the page's own
+  coming and going can bring back a bookmark.
 - Only the passing of a minute can record a win, so opening the page can't.
 - Only the rope, the tower and the keys can spend a ring. Only the toolbar and a week's result can
   start another week. Time passes only with the frames, or by a step from the buttons or the keys.
@@ -199,11 +209,13 @@ These are **only tested**:
   Par is the best that a search of quarter hours found, so it may be beaten.
 - All that "The hundred valleys" says of valleys 8 to 100, in each of them, and that none is another
   mirrored or retimed. In all hundred, no building is on a mountain or in the lake.
-- When a week is kept and forgotten, which addresses bring it back, that it comes back paused and
-  silent, and its message. That includes two tabs in different valleys, and storage that's full or
-  damaged. No test covers the Back button, a hidden tab that was left running, two tabs that both play
-  one valley, or a browser that's killed, which may lose its last minute of saves. Each of those can
-  lose a week, as REVIEWS.md shows.
+- When a week is kept and forgotten, what brings it back, that it comes back paused and silent, its
+  message, and that it pauses out of view. That includes storage that's full or damaged. In
+  site/src/tabs.tests, two tabs are played, hidden, reloaded, left, gone back to and given up at random,
+  and compared with a plain model after each move. Chromium holds on to the page for Back in those
+  tests, so a Back that loads it again was tried by hand. No test covers a browser that's killed.
+- That the pictures come back after a reset of the graphics. test/reset_the_graphics.py crashes
+  Chromium's graphics process under a week that's waiting, paused, running and over.
 - Painting the rings. In the first seven valleys and three more, each bell's ring is read back as it
   gets to each village, and has to be seen just where it's then heard. To the rules a village is one
   point, so each of the hundred is also tested to keep an unheard ring off all its buildings, and a
@@ -227,7 +239,8 @@ These are **only tested**:
   are tried at three widths, which include the most crowded.
 
 That a valley opens within a second was measured by hand: 0.4 seconds for the page, 0.5 with a kept
-week of seven villages at Sunday's last minute, and at most 0.2 to go from one valley to another.
+week of seven villages at Sunday's last minute, and at most 0.2 to go from one valley to another, even
+to that week.
 
 No rule is left to a check at run time.
 
