@@ -110,6 +110,18 @@ test "Back doesn't give back a ring that was spent on the later page" {
   expect read(tab, "#time, #rope") == "02:00 | Rung today at 01:00" and tab.is_visible(message)
 }
 
+test "Back from a running week brings it back at that very minute, and Start over forgets it" {
+  set_time_limit(120s)
+  tab = open_at_one()
+  tab.visit("/?valley=1")
+  tab.click("Resume")
+  wait_until(tab, 75)
+  tab.back()
+  expect read(tab, "#time") == "01:15" and tab.is_visible(message)
+  tab.click("Start over")
+  expect tab.stored_keys(:local) == []
+}
+
 test "Back leaves a watched week paused, and doesn't say that it was kept" {
   set_time_limit(4m)
   tab = open_game("/?valley=1")

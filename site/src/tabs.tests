@@ -181,10 +181,11 @@ fn Browser.compare(self) {
 // With only two valleys, the tabs and the kept week are often in the same one.
 const valleys: List<Level> = [:three_steeples, :long_meadow]
 
-// A test with parameters would run 200 times, which takes five minutes in Chromium.
+// A test with parameters would run 200 times, which takes five minutes in Chromium. Seed 17 goes
+// Back from a running week and then gives it up, which the others happen not to.
 test "only playing moves a clock or replaces the kept week, and only giving it up forgets it" {
   set_time_limit(5m)
-  var rng = random.new(u64(each(0..8)))
+  var rng = random.new(u64(each(0, 1, 2, 3, 4, 5, 6, 7, 17)))
   screens = List.filled_by(2, _ => Screen { level: valleys[rng.below(2)] })
   tabs = screens.map(screen => {
     tab = open_blank_tab()
