@@ -156,6 +156,9 @@ task follow_the_page {
   document.on_visibilitychange(_ => if document.hidden { pause() })
   window.on_pagehide(_ => pause())
 
+  // The next page may read the kept week before this one is hidden, so its last save comes first.
+  window.on_beforeunload(_ => pause())
+
   // Back and Forward may show the page as it was left, though another has played on since.
   window.on_pageshow(event => if event.persisted and @is_under_way and not @is_watching {
     come_back()
