@@ -59,6 +59,9 @@ test "a hidden tab doesn't lose the day" {
   tab.hide()
   wait(5m)
   tab.show()
+  wait(1s)
+  expect read(tab, "#time") == "01:00"
+  tab.click("Resume")
   wait_until(tab, 90)
   expect read(tab, "#day") == "Monday"
 }
