@@ -136,6 +136,8 @@ nothing pressed.
 
 - A browser that's killed may lose its last saves.
 - Two windows that run side by side take turns at being kept.
+- A paused tab may go on saying "Your week was kept" after another has played.
+- A page that's waiting to start doesn't notice a week that's kept later, and starting there replaces it.
 - When the noons are far apart, the chart's dotted lines may part though the ring brings the noons
   closer, so trust "Ring now".
 - A step is always ten minutes, so it may not land on a time that "Show me how" gave.
