@@ -11,6 +11,11 @@ test "an address with a valley's number opens it, waiting to start" {
   expect tab.is_visible("Start the week") and not tab.is_visible(message)
 }
 
+test "a valley's number may begin with zeros" {
+  tab = open_tab("/?valley=007")
+  expect read(tab, "#valleys") == "7. Seven Bells" and not tab.is_visible(message)
+}
+
 test "any other value opens the first unwon valley, and says that there's no such valley" {
   set_time_limit(120s)
   tab = open_tab("/")

@@ -170,3 +170,15 @@ test "a close-up names Monday alone on Monday, and the last two days once the we
   play_days(tab, [585, 405, 225])
   expect read(tab, ".axis b") == "Tuesday | Wednesday"
 }
+
+test "Close-up stays on from one week to the next, until a reload" {
+  tab = open_game()
+  start_week(tab)
+  tab.click("Close-up")
+  tab.click("Start over")
+  expect tab.attribute("Close-up", "aria-checked") == "true"
+  visit_valley(tab, "All Hours")
+  expect tab.attribute("Close-up", "aria-checked") == "true" and read(tab, ".axis b") == "Monday"
+  tab.reload()
+  expect tab.attribute("Close-up", "aria-checked") == "false" and read(tab, ".axis b") == ""
+}

@@ -1,5 +1,7 @@
 import test_tabs { css, wait }
-import ./playing { finish_day, open_game, read, start_week, wait_until }
+import ./playing {
+  finish_day, open_at_one, open_game, read, run_to, start_between_minutes, start_week, wait_until,
+}
 
 with test_tabs
 
@@ -42,6 +44,20 @@ test "a paused day can be stepped through, and ringing starts it again" {
   expect read(tab, "#rope") == "Rung today at 01:10"
 }
 
+test "a step goes through midnight, which measures the noons and brings the next day's ring" {
+  set_time_limit(120s)
+  tab = open_game()
+  start_between_minutes(tab)
+  run_to(tab, 585)
+  tab.click("Ring the bell")
+  run_to(tab, 1435)
+  tab.click("Pause")
+  tab.click("10 min")
+  wait(2s)
+  expect read(tab, "#day, #time, #rope") == "Tuesday | 00:05 | Ring the bell"
+  expect tab.is_visible("Resume") and tab.texts(css(".days li"))[0] == "Mon 09:45 2h 19m apart"
+}
+
 test "hurrying stops on the stroke of midnight" {
   tab = open_game()
   start_week(tab)
@@ -52,16 +68,21 @@ test "hurrying stops on the stroke of midnight" {
   expect read(tab, "#time") == "01:00"
 }
 
-test "a hidden tab doesn't lose the day" {
-  tab = open_game()
-  start_week(tab)
-  wait_until(tab, 60)
-  tab.hide()
-  wait(5m)
-  tab.show()
+test "a ring doesn't end a hurry, and Hurry again goes back to the usual pace" {
+  tab = open_at_one()
+  tab.click("Hurry")
+  tab.click("Ring the bell")
   wait(1s)
-  expect read(tab, "#time") == "01:00"
-  tab.click("Resume")
-  wait_until(tab, 90)
-  expect read(tab, "#day") == "Monday"
+  expect read(tab, "#time, #rope") == "07:00 | Rung today at 01:00"
+  expect tab.attribute("Hurry", "aria-pressed") == "true"
+  tab.click("Hurry")
+  wait(2s)
+  expect read(tab, "#time") == "09:00" and tab.is_visible("Pause")
+}
+
+test "a device that stalls doesn't lose the day, since no frame moves the clock over 15 minutes" {
+  tab = open_at_one()
+  tab.set_frame_rate(1)
+  wait(3s)
+  expect read(tab, "#day, #time") == "Monday | 01:45" and tab.is_visible("Pause")
 }

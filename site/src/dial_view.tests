@@ -1,7 +1,7 @@
 import math { tau }
 import test_tabs { BrowserTab, css }
 import ./playing {
-  finish_day, hex_at, minute_shown, open_game, play_days, read, run_to, resume_between_minutes,
+  finish_day, hex_at, minute_shown, open_game, play_days, read, resume_between_minutes, run_to,
   start_week, visit_valley, wait_until,
 }
 

@@ -13,6 +13,13 @@ test "the help says who hears whom" {
   expect tab.is_visible("Start the week")
 }
 
+test "the help follows the valley that's chosen, and says when a village hears nobody" {
+  tab = open_game("/?valley=007")
+  visit_valley(tab, "Three Steeples")
+  tab.click("How to play")
+  expect read(tab, "tbody tr") == "Alder 1h 25m Brook | Brook 1h 26m Alder | Cray 1h 26m nobody"
+}
+
 test "the help says what midnight does to a late ring" {
   tab = open_game()
   tab.click("How to play")

@@ -1,18 +1,14 @@
 // Leaving a week and coming back to it, from the page.
 import test_tabs { BrowserTab, css, open_blank_tab, open_tab, wait }
 import ./playing {
-  finish_day, finish_week, is_waiting, minute_shown, open_at_one, open_game, open_grid, play_days,
-  read, run_to, start_between_minutes, start_week, visit_valley, wait_until, window_widths,
+  finish_day, finish_week, is_waiting, minute_shown, open_at_one, open_game, open_grid, pause_at,
+  play_days, read, run_to, start_between_minutes, start_week, visit_valley, wait_until,
+  window_widths,
 }
 
 with test_tabs
 
 const message = "Your week was kept"
-
-fn pause_at(tab: BrowserTab, minute: Int) {
-  wait_until(tab, minute)
-  tab.click("Pause")
-}
 
 // Valley 42 on Wednesday at 12:00, after two silent days.
 fn pause_in_valley_42() -> BrowserTab {
@@ -210,6 +206,20 @@ test "with two tabs, the week that was played last is kept, and neither follows 
   first.press("escape")
   first.click("Start over")
   expect read(open_tab("/"), "#valleys, #time") == "6. The Night Bell | 04:00"
+}
+
+test "a waiting tab doesn't notice a later week, and starting there replaces it unannounced" {
+  set_time_limit(120s)
+  first = open_game("/?valley=42")
+  second = pause_in_valley_42()
+  second.reload()
+  expect is_waiting(first)
+  start_week(first)
+  pause_at(first, 60)
+  expect read(second, "#day, #time, #spread") == "Wednesday | 12:00 | 9h 58m"
+  expect second.is_visible(message)
+  second.reload()
+  expect read(second, "#day, #time") == "Monday | 01:00"
 }
 
 test "giving up an old week spares the one that another tab has played on to" {

@@ -1,7 +1,7 @@
 import test_tabs { BoundingBox, BrowserTab, css, open_blank_tab, wait }
 import ./playing {
-  finish_day, finish_week, open_game, play_days, read, start_week, visit_valley, wait_until,
-  window_widths,
+  finish_day, finish_week, open_game, play_days, read, run_to, start_between_minutes, start_week,
+  visit_valley, wait_until, window_widths,
 }
 
 with test_tabs
@@ -33,6 +33,34 @@ test "a win in par earns three stars, which outlast a reload" {
   tab.reload()
   expect read(tab, "#valleys") == "2. The Long Meadow"
   expect stars_listed(tab) == "★★★ ☆☆☆"
+}
+
+test "noons that end exactly 30 minutes apart win" {
+  set_time_limit(120s)
+  tab = open_game()
+  start_between_minutes(tab)
+  for day, time in [600, 400, 220] {
+    run_to(tab, day * 1440 + time)
+    tab.click("Ring the bell")
+    run_to(tab, day * 1440 + 1430)
+  }
+
+  tab.click("10 min")
+  expect read(tab, ".days .spread") == "2h 19m apart | 1h 02m apart | 30m apart"
+  expect read(tab, "#day, .result .stars") == "Wednesday | ★★★"
+  expect read(tab, ".village") == "Alder noon 07:53 | Brook noon 07:55 | Cray noon 08:23"
+}
+
+test "a win that's two days over par earns one star, and offers to show the way" {
+  set_time_limit(120s)
+  tab = open_game()
+  start_week(tab)
+  for _ in 0..2 { finish_day(tab) }
+  play_days(tab, [585, 405, 225])
+  expect read(tab, "#par, #day, #spread") == "Par 3 · Best 5 days | Friday | 11m"
+  expect read(tab, ".result p")
+    == "The valley agrees. ★☆☆ The noons came within 11m of each other in 5 days. Par is 3."
+  expect read(tab, ".result button") == "Play again | Show me how | Next valley"
 }
 
 test "a slower win doesn't replace a quicker one" {

@@ -31,6 +31,11 @@ pub fn wait_until(tab: BrowserTab, minute: Int) {
   expect minute_shown(tab) == minute
 }
 
+pub fn pause_at(tab: BrowserTab, minute: Int) {
+  wait_until(tab, minute)
+  tab.click("Pause")
+}
+
 // Three Steeples at 01:00 on Monday, with the day running and the focus on the rope.
 pub fn open_at_one() -> BrowserTab {
   tab = open_game()
