@@ -10,6 +10,7 @@ import ./keyboard
 import ./map_view { ValleyMap }
 import ./notices { Invitation, Result, Welcome }
 import ./outlook { Outlook }
+import ./pace
 import ./paint/shapes { CanvasText, Lettering }
 import ./picker { ValleyPicker }
 import ./records
@@ -39,6 +40,13 @@ claim never uses game.come_back except [game.follow_the_page, game.go_to]
 claim never uses game.pass_minute except [game.keep_time, game.step]
 claim never uses game.step except [Pacing, keyboard.press]
 
+// The pace changes only through the game's moves.
+claim never uses pace.wait_to_start except [game.visit]
+claim never uses pace.run except [game.start_or_pause, game.ring]
+claim never uses pace.toggle_hurry except [game.toggle_hurry]
+claim never uses pace.pause except [game.start_or_pause, game.pause, game.step, game.come_back]
+claim never uses pace.after_minute except [game.pass_minute]
+
 // Only a week that's played to its end here can change the stars.
 claim never uses records.add_win except [game.pass_minute]
 
@@ -65,7 +73,7 @@ view Page() {
         }
       </section>
       <Chart/>
-      if game.pace == :waiting { <Invitation/> }
+      if pace.state == :waiting { <Invitation/> }
     </main>
   </div>
 }

@@ -1,6 +1,7 @@
 // The bell rope, and the buttons that start, stop and hurry the week.
 import icons { Icon }
 import ./game
+import ./pace
 import ./rules/week { day_of }
 import ./words { clock_time, day_names, duration }
 
@@ -36,20 +37,20 @@ pub view Rope() {
 
 pub view Pacing() {
   <div class="pacing" role="group" aria-label="Time">
-    <button class="small" disabled={not game.is_under_way} on.click={game.start_or_pause()}>
-      if game.pace == :paused {
+    <button class="small" disabled={not pace.is_under_way} on.click={game.start_or_pause()}>
+      if pace.state == :paused {
         <Icon name={icons.play}/>"Resume"
       } else {
         <Icon name={icons.pause}/>"Pause"
       }
     </button>
-    <button class="small" disabled={not game.is_under_way} on.click={game.step()}>
+    <button class="small" disabled={not pace.is_under_way} on.click={game.step()}>
       <Icon name={icons.step_forward}/>"10 min"
     </button>
     <button
       class="small"
-      disabled={not game.is_under_way}
-      aria-pressed={game.pace == :hurrying}
+      disabled={not pace.is_under_way}
+      aria-pressed={pace.state == :hurrying}
       on.click={game.toggle_hurry()}
     >
       <Icon name={icons.fast_forward}/>"Hurry"

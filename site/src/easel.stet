@@ -1,10 +1,11 @@
 // Keeps a canvas in step with the game.
 import browser
+import ./celebration
 import ./game
 import ./paint/shapes { Pen, fit_to_screen }
 
 // This changes whenever a picture would, so a paused game paints nothing.
-live edition = (game.level, game.current.now, game.current.rings(), game.festival_minutes)
+live edition = (game.level, game.current.now, game.current.rings(), celebration.minutes)
 
 // A browser that resets its graphics gives each canvas back blank.
 var resets = 0

@@ -1,54 +1,42 @@
-// The week that's being played, and how fast its time passes.
+// The week that's being played: the player's moves, and the passing of its minutes.
 import browser
 import ./address
 import ./chimes
 import ./kept
-import ./paint/festival
+import ./pace
 import ./records
 import ./rules/forecast
 import ./rules/levels { Level }
 import ./session
 
-// An hour passes in a second.
-const minutes_per_ms = 0.06
-const hurry_factor = 6.0
 const minutes_per_step = 10
 
 // A running week is kept this often. It divides a day, so that every midnight is kept.
 const minutes_per_save = 10
 
-// A device may stall or sleep between frames, and the player shouldn't lose the day to that.
-const longest_frame_ms = 250.0
-
-pub type Pace = waiting | running | hurrying | paused
-
-pub var pace = if kept.brought_back is none { Pace.waiting } else { Pace.paused }
-
 // Whether the week was brought back, and its clock hasn't moved since.
 pub var is_just_back = kept.brought_back is not none
-
-// How long the valley has been celebrating, in the game's minutes.
-pub var festival_minutes = 0
 
 pub live level = session.play.level
 pub live current = session.play.week
 pub live is_over = session.play.week.outcome != :undecided
-pub live is_under_way = @pace != :waiting and not @is_over
 pub live is_watching = session.play.is_watched
-pub live can_ring = @is_under_way and session.play.can_ring()
+pub live can_ring = pace.is_under_way and session.play.can_ring()
 pub live ahead = forecast.of(@current)
 
 pub fn visit(chosen: Level, is_watched: Bool = false) {
-  claim @level == chosen and @current.now == 0 and @current.peals.is_empty() and @pace == :waiting
+  claim @level == chosen
+    and @current.now == 0
+    and @current.peals.is_empty()
+    and pace.state == :waiting
   claim @is_watching == is_watched
 
   // A page that's still waiting to start leaves the kept week alone.
-  if @is_under_way { forget_week() }
+  if pace.is_under_way { forget_week() }
   address.show(chosen)
   session.begin(chosen, is_watched)
-  @pace = :waiting
+  pace.wait_to_start()
   @is_just_back = false
-  @festival_minutes = 0
 }
 
 // Goes to another valley, as its address would.
@@ -60,13 +48,13 @@ pub fn go_to(chosen: Level) {
 // Brings back the kept week, paused, if it's in the valley that's open.
 fn come_back() {
   @is_just_back = session.resume(@level)
-  if @is_just_back { @pace = :paused }
+  if @is_just_back { pace.pause() }
 }
 
 pub fn start_or_pause() {
   if @is_over { return }
   chimes.wake()
-  @pace = if @pace is :waiting | :paused { :running } else { :paused }
+  if pace.is_moving { pace.pause() } else { pace.run() }
   keep_week()
 }
 
@@ -74,32 +62,30 @@ pub fn pause() {
   claim identical(session.play, old session.play)
 
   // A tab that's already paused has nothing new to keep, and another may have played on since.
-  if not @is_under_way or @pace == :paused { return }
-  @pace = :paused
+  if not pace.is_moving { return }
+  pace.pause()
   keep_week()
 }
 
 pub fn toggle_hurry() {
   claim identical(session.play, old session.play)
 
-  if @is_under_way {
-    @pace = if @pace == :hurrying { :running } else { :hurrying }
-  }
+  if pace.is_under_way { pace.toggle_hurry() }
 }
 
 // Stops the clock, and moves it on a little, for a player who wants to aim with care.
 pub fn step() {
-  if not @is_under_way { return }
-  @pace = :paused
+  if not pace.is_under_way { return }
+  pace.pause()
   for _ in 0..minutes_per_step { pass_minute() }
   keep_week()
 }
 
 pub fn ring() {
-  if not @is_under_way or not session.ring() { return }
+  if not pace.is_under_way or not session.ring() { return }
   keep_week()
   chimes.strike(:tower)
-  if @pace == :paused { @pace = :running }
+  pace.run()
 }
 
 fn pass_minute() {
@@ -120,9 +106,7 @@ fn pass_minute() {
   }
 
   for peal in session.play.week.peals[rung_before..] { chimes.strike(peal.bell) }
-
-  // Hurrying ends at midnight, so that it never costs the next day's ring.
-  if @pace == :hurrying and session.play.week.time() == 0 { @pace = :running }
+  pace.after_minute()
 }
 
 fn keep_week() {
@@ -134,19 +118,18 @@ fn forget_week() {
 }
 
 task keep_time {
-  run while @is_under_way and @pace != :paused
+  run while pace.is_moving
 
   var last_frame = await Window.next_frame()
   var minutes_due = 0.0
   loop {
     frame = await Window.next_frame()
-    pace_then = @pace
-    speed = minutes_per_ms * (if pace_then == :hurrying { hurry_factor } else { 1.0 })
-    minutes_due += min(frame - last_frame, longest_frame_ms) * speed
+    pace_then = pace.state
+    minutes_due += pace.minutes_in(frame - last_frame)
     last_frame = frame
     while minutes_due >= 1.0 {
       pass_minute()
-      minutes_due = if @pace == pace_then { minutes_due - 1.0 } else { 0.0 }
+      minutes_due = if pace.state == pace_then { minutes_due - 1.0 } else { 0.0 }
     }
   }
 }
@@ -160,22 +143,7 @@ task follow_the_page {
   window.on_beforeunload(_ => pause())
 
   // Back and Forward may show the page as it was left, though another has played on since.
-  window.on_pageshow(event => if event.persisted and @is_under_way and not @is_watching {
+  window.on_pageshow(event => if event.persisted and pace.is_under_way and not @is_watching {
     come_back()
   })
-}
-
-task celebrate {
-  run while @current.outcome == :together
-
-  for minute in festival.strokes {
-    seconds_from_now = F64(minute) / minutes_per_ms / 1000.0
-    for i in 0..@current.noons.size { chimes.strike(:village(i), seconds_from_now) }
-  }
-
-  first_frame = await Window.next_frame()
-  while @festival_minutes < festival.length {
-    frame = await Window.next_frame()
-    @festival_minutes = ((frame - first_frame) * minutes_per_ms).to_int_clamped(0, festival.length)
-  }
 }

@@ -2,6 +2,7 @@
 import widgets/shortcuts { Command }
 import ./focus
 import ./game
+import ./pace
 
 pub type Move = ring | pause | step | hurry
 
@@ -24,7 +25,7 @@ pub fn press(event: KeyEvent) -> Bool {
 
   if shortcuts.keys_of(event) is some("tab" | "shift+tab") { focus.note_tab() }
   if event.key == " " and focus.is_on_button_that_takes_space() { return false }
-  if not game.is_under_way { return false }
+  if not pace.is_under_way { return false }
   move = @listener.press(event, commands) else return false
   if event.repeat and move != :step { return true }
   match move {

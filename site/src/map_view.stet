@@ -1,5 +1,6 @@
 // The map of the valley.
 import browser
+import ./celebration
 import ./easel { keep_painted }
 import ./game
 import ./paint/colors { village_color }
@@ -71,8 +72,8 @@ view Label(spot: Spot, children: view(), ...div) {
 
 fn paint_life(pen: Pen) {
   life.paint(pen, game.current)
-  if game.festival_minutes > 0 {
-    festival.paint(pen, game.current.valley, game.festival_minutes)
+  if celebration.minutes > 0 {
+    festival.paint(pen, game.current.valley, celebration.minutes)
   }
 }
 

@@ -2,6 +2,7 @@
 import icons { Icon }
 import ./address
 import ./game
+import ./pace
 import ./picker { Stars }
 import ./rules/week { close_enough }
 import ./words { clock_time, duration }
@@ -33,7 +34,7 @@ pub view Invitation() {
 }
 
 pub view Welcome() {
-  if game.is_just_back and game.pace == :paused {
+  if game.is_just_back and pace.state == :paused {
     <p class="welcome" role="status">"Your week was kept"</p>
   }
 }

@@ -4,6 +4,7 @@ import ./address
 import ./game
 import ./grid { ValleyGrid }
 import ./keyboard
+import ./pace
 import ./records
 import ./rules/levels { Level }
 
@@ -53,7 +54,7 @@ pub view ValleyPicker() {
 pub view KeepPaused() {
   task pause {
     // The list stays open if a screen reader moves the focus to a control that resumes the week.
-    restart on game.pace
+    restart on pace.state
 
     game.pause()
   }
