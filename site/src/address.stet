@@ -6,9 +6,6 @@ pub fn level_asked_for() -> Level? { levels.numbered(try router.query("valley"))
 
 pub live names_no_valley = router.query("valley") is not none and level_asked_for() is none
 
-// Whether the address has this valley's number, or none at all.
-pub fn allows(level: Level) -> Bool { router.query("valley") is none or level_asked_for() == level }
-
 pub fn show(level: Level) {
   router.replace(router.with_current_query("?valley={level.number()}"))
 }

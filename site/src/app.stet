@@ -24,27 +24,33 @@ with Lettering = CanvasText {}, Speaker = WebAudio {}
 // These cover every handler and task. Each way of changing the week has just one door.
 claim never uses Play.ring except [game.ring]
 claim never uses Play.tick except [game.pass_minute]
-claim never uses Play.new except [game.visit, session.first_play]
-claim never uses Play.resume except [kept.bring_back]
-claim never uses kept.take_up except [session.resume]
-claim never uses session.resume except [game.come_back]
+claim never uses Play.new except [game.begin_afresh, session.first_play]
+claim never uses Play.from_bookmark except [session.open_bookmark]
+claim never uses session.open_bookmark except [kept.bring_back]
 
 // Only the player's own controls spend a ring or give up a week, and time passing does neither.
 claim never uses game.ring except [Rope, map_view.Tower, keyboard.press]
-claim never uses game.visit except [Toolbar, Result]
+claim never uses game.begin_afresh except [Toolbar, Result]
 
 // The kept week takes the place of the page's own only when the player comes back to it.
-claim never uses game.come_back except [game.follow_the_page, game.go_to]
+claim never uses kept.bring_back except [kept.follow_the_page, game.begin_or_bring_back]
 
 // Time passes only with the frames, or by a step that the player asks for.
 claim never uses game.pass_minute except [game.keep_time, game.step]
 claim never uses game.step except [Pacing, keyboard.press]
 
-// The pace changes only through the game's moves.
-claim never uses pace.wait_to_start except [game.visit]
+// The pace changes only with the game's moves and minutes, and as a week is kept or brought back.
+claim never uses pace.wait_to_start except [game.begin_afresh]
 claim never uses pace.run except [game.start_or_pause, game.ring]
 claim never uses pace.toggle_hurry except [game.toggle_hurry]
-claim never uses pace.pause except [game.start_or_pause, game.pause, game.step, game.come_back]
+
+claim never uses pace.pause except [
+  game.start_or_pause,
+  game.step,
+  kept.pause_and_keep,
+  kept.bring_back,
+]
+
 claim never uses pace.after_minute except [game.pass_minute]
 
 // Only a week that's played to its end here can change the stars.

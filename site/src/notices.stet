@@ -2,6 +2,7 @@
 import icons { Icon }
 import ./address
 import ./game
+import ./kept
 import ./pace
 import ./picker { Stars }
 import ./rules/week { close_enough }
@@ -15,7 +16,7 @@ fn start() {
 }
 
 fn show_how() {
-  game.visit(game.level, is_watched: true)
+  game.begin_afresh(game.level, is_watched: true)
   start()
 }
 
@@ -34,7 +35,7 @@ pub view Invitation() {
 }
 
 pub view Welcome() {
-  if game.is_just_back and pace.state == :paused {
+  if kept.is_just_back and pace.state == :paused {
     <p class="welcome" role="status">"Your week was kept"</p>
   }
 }
@@ -50,17 +51,17 @@ pub view Result() {
         "Ringing at {game.level.way().map(clock_time).join(", ")} brought the noons within {@spread} of"
         " each other in {@days} days."
       </p>
-      <button class="primary" on.click={game.visit(game.level)}>"Your turn"</button>
+      <button class="primary" on.click={game.begin_afresh(game.level)}>"Your turn"</button>
     } else if game.current.outcome == :together {
       <p>
         <strong>"The valley agrees. " <Stars count={game.level.stars(@days)}/></strong>
         "The noons came within {@spread} of each other in {@days} days. Par is {game.level.par}."
       </p>
       <footer class="row">
-        <button on.click={game.visit(game.level)}>"Play again"</button>
+        <button on.click={game.begin_afresh(game.level)}>"Play again"</button>
         if @days > game.level.par { <button on.click={show_how()}>"Show me how"</button> }
         if game.level.next() is some(next) {
-          <button class="primary" on.click={game.go_to(next)}>"Next valley"</button>
+          <button class="primary" on.click={game.begin_or_bring_back(next)}>"Next valley"</button>
         }
       </footer>
     } else {
@@ -70,7 +71,7 @@ pub view Result() {
       </p>
       <footer class="row">
         <button on.click={show_how()}>"Show me how"</button>
-        <button class="primary" on.click={game.visit(game.level)}>"Try again"</button>
+        <button class="primary" on.click={game.begin_afresh(game.level)}>"Try again"</button>
       </footer>
     }
   </section>

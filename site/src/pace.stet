@@ -1,5 +1,4 @@
-// How fast the week's time passes. The player changes it through game.stet.
-import ./kept
+// How fast the week's time passes. game.stet and kept.stet decide when that changes.
 import ./session
 
 // An hour passes in a second.
@@ -11,7 +10,7 @@ const longest_frame_ms = 250.0
 
 pub type Pace = waiting | running | hurrying | paused
 
-pub var state = if kept.brought_back is none { Pace.waiting } else { Pace.paused }
+pub var state = Pace.waiting
 
 pub live is_under_way = @state != :waiting and session.play.week.outcome == :undecided
 pub live is_moving = @is_under_way and @state != :paused

@@ -3,6 +3,7 @@ import widgets/menus
 import ./address
 import ./game
 import ./grid { ValleyGrid }
+import ./kept
 import ./keyboard
 import ./pace
 import ./records
@@ -17,7 +18,7 @@ fn offer_to_game(event: KeyEvent) {
 
 // Choosing the valley that's being played keeps its week.
 fn choose(level: Level) {
-  if level == game.level { address.show(level) } else { game.go_to(level) }
+  if level == game.level { address.show(level) } else { game.begin_or_bring_back(level) }
 }
 
 pub view ValleyPicker() {
@@ -56,7 +57,7 @@ pub view KeepPaused() {
     // The list stays open if a screen reader moves the focus to a control that resumes the week.
     restart on pace.state
 
-    game.pause()
+    kept.pause_and_keep()
   }
 }
 

@@ -1,16 +1,13 @@
 // The one Play that counts. Only this file can assign to it, so no other can put back an old one.
-// Keep the file to these four changes, and put the code that decides on them in game.stet.
+// Keep the file to these four changes, and decide on them in game.stet and kept.stet.
 import ./address
-import ./kept
 import ./records
 import ./rules/levels { Level }
-import ./rules/play { Play }
+import ./rules/play { Bookmark, Play }
 
 pub var play = first_play()
 
-fn first_play() -> Play {
-  kept.brought_back else Play(address.level_asked_for() else records.first_unwon())
-}
+fn first_play() -> Play { Play(address.level_asked_for() else records.first_unwon()) }
 
 pub fn begin(level: Level, is_watched: Bool) {
   claim @play.level == level and @play.week.now == 0 and @play.week.peals.is_empty()
@@ -19,15 +16,18 @@ pub fn begin(level: Level, is_watched: Bool) {
   @play = Play(level, is_watched)
 }
 
-// Takes up the kept week, if it's in this valley.
-pub fn resume(level: Level) -> Bool {
+// Returns false if the bookmark isn't that of a week that's under way.
+pub fn open_bookmark(mark: Bookmark) -> Bool {
   claim if result {
-    @play.level == level and @play.week.outcome == :undecided and not @play.is_watched
+    Level.from_name(mark.valley) == @play.level
+      and @play.bookmark() == mark
+      and @play.week.outcome == :undecided
+      and not @play.is_watched
   } else {
     identical(@play, old @play)
   }
 
-  @play = kept.take_up(level) else return false
+  @play = Play.from_bookmark(mark) else return false
   true
 }
 

@@ -4,6 +4,7 @@ import widgets/tooltips
 import ./chimes
 import ./game
 import ./help { Help }
+import ./kept
 import ./picker { ValleyPicker }
 import ./records
 
@@ -11,7 +12,7 @@ pub view Toolbar() {
   var shows_help = false
 
   fn open_help() {
-    game.pause()
+    kept.pause_and_keep()
     @shows_help = true
   }
 
@@ -30,7 +31,7 @@ pub view Toolbar() {
     >
       <ValleyPicker/>
     </div>
-    <Tool label="Start over" on.click={game.visit(game.level)}>
+    <Tool label="Start over" on.click={game.begin_afresh(game.level)}>
       <Icon name={icons.rotate_ccw}/>
     </Tool>
     <Tool label={if chimes.is_muted { "Unmute" } else { "Mute" }} on.click={chimes.toggle()}>

@@ -104,7 +104,7 @@ pub fn Play.bookmark(self) -> Bookmark {
 }
 
 // Gives none unless the bookmark is that of a week that's still under way.
-pub fn Play.resume(mark: Bookmark) -> Play? {
+pub fn Play.from_bookmark(mark: Bookmark) -> Play? {
   claim if result is some(play) {
     play.bookmark() == mark and play.week.outcome == :undecided and not play.is_watched
   }

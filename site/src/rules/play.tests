@@ -41,7 +41,7 @@ test "pulling the rope changes nothing in a watched week" (level: Level, waits: 
 }
 
 fn left_and_resumed(played: Play) -> Play? {
-  Play.resume(try json.try_decode<Bookmark>(json.encode(played.bookmark())))
+  Play.from_bookmark(try json.try_decode<Bookmark>(json.encode(played.bookmark())))
 }
 
 type Leg { minutes: TimeOfDay, rings: Bool }
@@ -90,7 +90,7 @@ test "a ring comes back from the edges of a day, and from the minute of a villag
 
 test "a bookmark that no week under way could have left brings nothing back" {
   sound = Bookmark { valley: "three_steeples", rings: [585, 1845, 3105], now: 4319 }
-  expect Play.resume(sound) is not none
+  expect Play.from_bookmark(sound) is not none
   for damaged in [
     Bookmark { ..sound, valley: "nowhere" },
     Bookmark { ..sound, rings: [585, 586] },
@@ -103,11 +103,11 @@ test "a bookmark that no week under way could have left brings nothing back" {
     Bookmark { ..sound, now: 4321 },
     Bookmark { ..sound, rings: [], now: 10080 },
   ] {
-    expect (damaged, Play.resume(damaged) is none) == (damaged, true)
+    expect (damaged, Play.from_bookmark(damaged) is none) == (damaged, true)
   }
 }
 
 test "a bookmark with a million rings is turned down without a long search" {
   rings = List.filled_by(1_000_000, i => 20_000 + i)
-  expect Play.resume(Bookmark { valley: "high_noon", rings, now: 10079 }) is none
+  expect Play.from_bookmark(Bookmark { valley: "high_noon", rings, now: 10079 }) is none
 }
