@@ -1,5 +1,5 @@
 import test_tabs { css, open_tab }
-import ./playing { open_game, read, start_week, visit_valley, wait_until }
+import ./playing { open_at_one, read, visit_valley }
 
 with test_tabs
 
@@ -47,9 +47,7 @@ test "going to a valley puts it in the address, and adds nothing to the history"
 }
 
 test "choosing the valley that's being played puts it in the address, and keeps the week" {
-  tab = open_game()
-  start_week(tab)
-  wait_until(tab, 60)
+  tab = open_at_one()
   visit_valley(tab, "Three Steeples")
   expect tab.address() == "/?valley=1" and read(tab, "#time") == "01:00"
   expect tab.is_focused(css("#valleys"))

@@ -1,13 +1,11 @@
 // A week whose page goes out of view, and comes back.
 import test_tabs { wait }
 import ./playing {
-  finish_week, minute_shown, open_at_one, open_game, play_days, read, run_to, start_between_minutes,
-  start_week, wait_until,
+  finish_week, high_noon_win, minute_shown, open_at_one, open_game, pause_at, play_days, read,
+  run_to, says_kept, start_between_minutes, start_week, wait_until,
 }
 
 with test_tabs
-
-const message = "Your week was kept"
 
 test "a tab that was left running comes into view paused, and spares a later week" {
   set_time_limit(4m)
@@ -17,9 +15,8 @@ test "a tab that was left running comes into view paused, and spares a later wee
   first.hide()
   second = open_game()
   second.click("Resume")
-  play_days(second, [420, 825, 870, 1290, 1320])
-  wait_until(second, 360)
-  second.click("Pause")
+  play_days(second, high_noon_win[..5])
+  pause_at(second, 360)
   second.close()
   first.show()
   wait(30s)
@@ -27,7 +24,7 @@ test "a tab that was left running comes into view paused, and spares a later wee
   first.reload()
   expect read(first, "#day, #time, #spread") == "Saturday | 06:00 | 1h 01m"
   first.click("Resume")
-  play_days(first, [1320])
+  play_days(first, high_noon_win[5..])
   expect read(first, "#spread, .result .stars") == "16m | ★★★"
 }
 
@@ -72,9 +69,9 @@ test "Back brings a running week back paused, and says that it was kept" {
   tab.visit("/?valley=6")
   wait(5s)
   tab.back()
-  expect read(tab, "#day, #time") == "Monday | 01:00" and tab.is_visible(message)
+  expect read(tab, "#day, #time") == "Monday | 01:00" and says_kept(tab)
   wait(30s)
-  expect read(tab, "#day, #time") == "Monday | 01:00" and tab.is_visible(message)
+  expect read(tab, "#day, #time") == "Monday | 01:00" and says_kept(tab)
 }
 
 test "Back to a week that's no longer kept doesn't say that it is, and spares the one that is" {
@@ -89,15 +86,14 @@ test "Back to a week that's no longer kept doesn't say that it is, and spares th
   start_week(tab)
   wait_until(tab, 60)
   tab.click("Ring the bell")
-  wait_until(tab, 120)
-  tab.click("Pause")
+  pause_at(tab, 120)
   tab.back()
   before = read(tab, "#valleys, #day, #time")
   wait(5s)
   expect read(tab, "#valleys, #day, #time") == before and before.starts_with("42. ")
-  expect not tab.is_visible(message)
+  expect not says_kept(tab)
   if each(false, true) { tab.forward() } else { tab.visit("/?valley=6") }
-  expect read(tab, "#day, #time, .rung") == "Monday | 02:00 | 01:00" and tab.is_visible(message)
+  expect read(tab, "#day, #time, .rung") == "Monday | 02:00 | 01:00" and says_kept(tab)
 }
 
 test "Back doesn't give back a ring that was spent on the later page" {
@@ -107,7 +103,7 @@ test "Back doesn't give back a ring that was spent on the later page" {
   tab.click("Ring the bell")
   wait_until(tab, 120)
   tab.back()
-  expect read(tab, "#time, #rope") == "02:00 | Rung today at 01:00" and tab.is_visible(message)
+  expect read(tab, "#time, #rope") == "02:00 | Rung today at 01:00" and says_kept(tab)
 }
 
 test "Back from a running week brings it back at that very minute, and Start over forgets it" {
@@ -117,7 +113,7 @@ test "Back from a running week brings it back at that very minute, and Start ove
   tab.click("Resume")
   wait_until(tab, 75)
   tab.back()
-  expect read(tab, "#time") == "01:15" and tab.is_visible(message)
+  expect read(tab, "#time") == "01:15" and says_kept(tab)
   tab.click("Start over")
   expect tab.stored_keys(:local) == []
 }
@@ -135,5 +131,5 @@ test "Back leaves a watched week paused, and doesn't say that it was kept" {
 
   // A browser that loads the page again has no watched week to show.
   expect read(tab, "#time") == if tab.is_visible("Watching") { "01:00" } else { "00:00" }
-  expect not tab.is_visible(message) and tab.stored_keys(:local) == []
+  expect not says_kept(tab) and tab.stored_keys(:local) == []
 }

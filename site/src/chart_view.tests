@@ -1,7 +1,7 @@
 import test_tabs { BrowserTab, TestColor, css, wait }
 import ./playing {
-  finish_day, hex_at, open_game, play_days, read, start_week, visit_valley, wait_until,
-  window_widths,
+  finish_day, hex_at, open_game, pause_at, play_days, read, start_week, three_steeples_win,
+  visit_valley, wait_until, window_widths,
 }
 
 with test_tabs
@@ -43,8 +43,7 @@ test "on Thursday in Seven Bells, Close-up has Bow above Fleet by more than the 
   visit_valley(tab, "Seven Bells")
   start_week(tab)
   play_days(tab, [780, 570, 570])
-  wait_until(tab, 360)
-  tab.click("Pause")
+  pause_at(tab, 360)
   tab.click("Close-up")
   expect read(tab, "#day, #spread") == "Thursday | 40m"
 
@@ -138,8 +137,7 @@ test "on Thursday in Seven Bells, Close-up names its two days at its foot, above
   tab = open_game("/?valley=7")
   start_week(tab)
   play_days(tab, [780, 570, 570])
-  wait_until(tab, 300)
-  tab.click("Pause")
+  pause_at(tab, 300)
   log = read(tab, ".days li")
   expect read(tab, ".axis b") == ""
   tab.click("Close-up")
@@ -167,7 +165,7 @@ test "a close-up names Monday alone on Monday, and the last two days once the we
   start_week(tab)
   tab.click("Close-up")
   expect read(tab, ".axis b") == "Monday"
-  play_days(tab, [585, 405, 225])
+  play_days(tab, three_steeples_win)
   expect read(tab, ".axis b") == "Tuesday | Wednesday"
 }
 

@@ -1,7 +1,7 @@
 import test_tabs { css, wait }
 import ./playing {
-  finish_day, finish_week, open_game, play_days, read, run_to, start_between_minutes, start_week,
-  visit_valley, wait_until,
+  finish_day, finish_week, open_game, pause_at, play_days, read, run_to, start_between_minutes,
+  start_week, three_steeples_win, visit_valley, wait_until,
 }
 
 with test_tabs
@@ -96,7 +96,7 @@ test "a win is rung in three times, by every village at once" with Speaker = Ear
   set_time_limit(120s)
   tab = open_game()
   start_week(tab)
-  play_days(tab, [585, 405, 225])
+  play_days(tab, three_steeples_win)
 
   // Three days of four bells come first.
   expect Speaker.pitches()[12..] == [alder, brook, cray, alder, brook, cray, alder, brook, cray]
@@ -117,7 +117,7 @@ test "a week that's watched sounds just as it does when it's played" with Speake
   Speaker.strokes = []
   tab.click("Your turn")
   start_week(tab)
-  play_days(tab, [585, 405, 225])
+  play_days(tab, three_steeples_win)
   expect Speaker.strokes == watched and Speaker.pitches().count(it => it == tower) == 3
 }
 
@@ -162,8 +162,7 @@ test "coming back to a week makes no sound, and the next bell sounds as ever"
   start_week(tab)
   wait_until(tab, 480)
   tab.click("Ring the bell")
-  wait_until(tab, 645)
-  tab.click("Pause")
+  pause_at(tab, 645)
   expect Speaker.pitches() == [tower, alder]
   if each("reload", "choose") == "reload" {
     tab.reload()

@@ -31,9 +31,7 @@ test "there's one ring a day, and a silent day doesn't add another" {
 }
 
 test "a paused day can be stepped through, and ringing starts it again" {
-  tab = open_game()
-  start_week(tab)
-  wait_until(tab, 60)
+  tab = open_at_one()
   tab.click("Pause")
   wait(5s)
   tab.click("10 min")

@@ -1,5 +1,5 @@
 import test_tabs { css, wait }
-import ./playing { open_game, read, start_week, visit_valley, wait_until }
+import ./playing { open_at_one, open_game, read, visit_valley }
 
 with test_tabs
 
@@ -42,9 +42,7 @@ test "the help explains Show me how, and that tonight's best ring may not be the
 }
 
 test "reading the help costs no time" {
-  tab = open_game()
-  start_week(tab)
-  wait_until(tab, 60)
+  tab = open_at_one()
   tab.click("How to play")
   tab.press("h")
   wait(5s)

@@ -1,38 +1,27 @@
 // Leaving a week and coming back to it, from the page.
 import test_tabs { BrowserTab, css, open_blank_tab, open_tab, wait }
 import ./playing {
-  finish_day, finish_week, is_waiting, minute_shown, open_at_one, open_game, open_grid, pause_at,
-  play_days, read, run_to, start_between_minutes, start_week, visit_valley, wait_until,
-  window_widths,
+  bookmark, finish_week, high_noon_win, is_waiting, minute_shown, open_at_one, open_game, open_grid,
+  pause_at, pause_in_valley_42, play_days, read, run_to, says_kept, start_between_minutes,
+  start_week, store_week, stored_week, three_steeples_win, visit_valley, wait_until, window_widths,
 }
 
 with test_tabs
-
-const message = "Your week was kept"
-
-// Valley 42 on Wednesday at 12:00, after two silent days.
-fn pause_in_valley_42() -> BrowserTab {
-  tab = open_game("/?valley=42")
-  start_week(tab)
-  for _ in 0..2 { finish_day(tab) }
-  pause_at(tab, 720)
-  tab
-}
 
 test "a week that's paused comes back after a reload, and is won as it would have been" {
   set_time_limit(120s)
   tab = open_game()
   start_week(tab)
-  play_days(tab, [585])
+  play_days(tab, three_steeples_win[..1])
   pause_at(tab, 60)
-  expect not tab.is_visible(message)
+  expect not says_kept(tab)
   tab.reload()
-  expect read(tab, "#day, #time") == "Tuesday | 01:00" and tab.is_visible(message)
+  expect read(tab, "#day, #time") == "Tuesday | 01:00" and says_kept(tab)
   expect read(tab, ".village") == "Alder noon 11:47 | Brook noon 12:05 | Cray noon 14:06"
   expect read(tab, ".days li") == "Mon 09:45 2h 19m apart | Tue | Wed | Thu | Fri | Sat | Sun"
   tab.click("Resume")
-  expect not tab.is_visible(message)
-  play_days(tab, [405, 225])
+  expect not says_kept(tab)
+  play_days(tab, three_steeples_win[1..])
   expect read(tab, "#day, #spread, .result .stars") == "Wednesday | 15m | ★★★"
 }
 
@@ -70,7 +59,7 @@ test "a running week comes back paused and stays so, and Start over forgets it" 
   minute = minute_shown(tab)
   expect 170 <= minute <= 180 and tab.is_visible("Resume")
   wait(30s)
-  expect read(tab, "#day") == "Monday" and minute_shown(tab) == minute and tab.is_visible(message)
+  expect read(tab, "#day") == "Monday" and minute_shown(tab) == minute and says_kept(tab)
   tab.click("Start over")
   expect is_waiting(tab)
   tab.reload()
@@ -81,12 +70,12 @@ test "a six-day week comes back on its last day, and its win forgets it" {
   set_time_limit(4m)
   tab = open_game("/?valley=100")
   start_week(tab)
-  play_days(tab, [420, 825, 870, 1290, 1320])
+  play_days(tab, high_noon_win[..5])
   pause_at(tab, 360)
   tab.reload()
   expect read(tab, "#day, #time, #spread") == "Saturday | 06:00 | 1h 01m"
   tab.click("Resume")
-  play_days(tab, [1320])
+  play_days(tab, high_noon_win[5..])
   expect read(tab, "#spread, .result .stars") == "16m | ★★★"
   expect tab.stored_keys(:local) == ["records"]
   tab.reload()
@@ -97,26 +86,26 @@ test "a damaged week is passed over, and costs no stars" {
   set_time_limit(4m)
   tab = open_game()
   start_week(tab)
-  play_days(tab, [585, 405, 225])
+  play_days(tab, three_steeples_win)
   tab.click("Next valley")
   start_week(tab)
   pause_at(tab, 60)
-  expect tab.stored(:local, "week") == `{"valley":"long_meadow","rings":[],"now":60}`
+  expect stored_week(tab) == bookmark("long_meadow", now: 60)
   for damaged in [
     "nonsense",
     "",
     "null",
     `{}`,
     `{"valley":"long_meadow","rings":[],"no`,
-    `{"valley":"nowhere","rings":[],"now":60}`,
-    `{"valley":"long_meadow","rings":[],"now":-1}`,
-    `{"valley":"long_meadow","rings":[],"now":99999999999}`,
-    `{"valley":"long_meadow","rings":[9223372036854775807],"now":60}`,
-    `{"valley":"long_meadow","rings":[10,20],"now":60}`,
+    bookmark("nowhere", now: 60),
+    bookmark("long_meadow", now: -1),
+    bookmark("long_meadow", now: 99999999999),
+    bookmark("long_meadow", rings: [9223372036854775807], now: 60),
+    bookmark("long_meadow", rings: [10, 20], now: 60),
     // These are the rings that win here, and a week that's over isn't brought back.
-    `{"valley":"long_meadow","rings":[585,1995,3885],"now":4320}`,
+    bookmark("long_meadow", rings: [585, 1995, 3885], now: 4320),
   ] {
-    tab.store(:local, "week", damaged)
+    store_week(tab, damaged)
     tab.visit("/")
     expect (damaged, read(tab, "#valleys"), is_waiting(tab))
       == (damaged, "2. The Long Meadow", true)
@@ -184,7 +173,7 @@ test "a week plays on as ever when the browser won't keep it, and no older minut
   set_time_limit(120s)
   tab = open_at_one()
   tab.set_storage_full(true)
-  play_days(tab, [585])
+  play_days(tab, three_steeples_win[..1])
   expect read(tab, "#day, .days .spread") == "Tuesday | 2h 19m apart"
   expect tab.count(css("[role=alert]")) == 0
   tab.reload()
@@ -217,7 +206,7 @@ test "a waiting tab doesn't notice a later week, and starting there replaces it 
   start_week(first)
   pause_at(first, 60)
   expect read(second, "#day, #time, #spread") == "Wednesday | 12:00 | 9h 58m"
-  expect second.is_visible(message)
+  expect says_kept(second)
   second.reload()
   expect read(second, "#day, #time") == "Monday | 01:00"
 }
@@ -236,7 +225,7 @@ test "giving up an old week spares the one that another tab has played on to" {
   }
 
   second.click("Resume")
-  play_days(second, [420, 825, 870, 1290, 1320])
+  play_days(second, high_noon_win[..5])
   pause_at(second, 360)
   for i, first in firsts {
     first.show()
@@ -261,13 +250,13 @@ test "giving up a week spares another tab's, even one that's at the same minute 
   pause_at(second, 60)
   first.click("Start over")
   second.reload()
-  expect read(second, "#time") == "01:00" and second.is_visible(message)
+  expect read(second, "#time") == "01:00" and says_kept(second)
 }
 
 test "a week's last step doesn't forget the one that another tab has started since" {
   set_time_limit(120s)
   first = open_blank_tab()
-  first.store(:local, "week", `{"valley":"three_steeples","rings":[],"now":10075}`)
+  store_week(first, bookmark("three_steeples", now: 10075))
   first.visit("/")
   second = open_game()
   second.click("Start over")
@@ -284,13 +273,13 @@ test "watching keeps nothing, and leaves another tab's week alone" {
   tab = open_game()
   start_week(tab)
   finish_week(tab)
-  others = `{"valley":"three_steeples","rings":[30],"now":60}`
-  tab.store(:local, "week", others)
+  others = bookmark("three_steeples", rings: [30], now: 60)
+  store_week(tab, others)
   tab.click("Show me how")
   pause_at(tab, 600)
-  expect tab.stored(:local, "week") == others
+  expect stored_week(tab) == others
   if each(true, false) { tab.click("Start over") } else { finish_week(tab) }
-  expect tab.stored(:local, "week") == others
+  expect stored_week(tab) == others
 }
 
 test "the message goes for good however the clock moves again, and not for the help" {
@@ -299,12 +288,12 @@ test "the message goes for good however the clock moves again, and not for the h
   tab.reload()
   tab.click("How to play")
   tab.press("escape")
-  expect tab.is_visible(message)
+  expect says_kept(tab)
   tab.press(each("p", "right", "h", "space"))
   wait(1s)
   tab.click("How to play")
   tab.press("escape")
-  expect minute_shown(tab) > 60 and not tab.is_visible(message)
+  expect minute_shown(tab) > 60 and not says_kept(tab)
 }
 
 test "the message covers nothing, and no button moves when it goes, at any width" {

@@ -21,9 +21,7 @@ test "a day can be played with the keys alone" {
 
 test "a key that's held through midnight doesn't spend the next ring" {
   key = each("space", "enter")
-  tab = open_game()
-  start_week(tab)
-  wait_until(tab, 60)
+  tab = open_at_one()
   tab.key_down(key)
   expect read(tab, "#rope") == "Rung today at 01:00"
   finish_day(tab)
@@ -34,9 +32,7 @@ test "a key that's held through midnight doesn't spend the next ring" {
 }
 
 test "Space rings even after another button was clicked, and leaves that button alone" {
-  tab = open_game()
-  start_week(tab)
-  wait_until(tab, 60)
+  tab = open_at_one()
   tab.click("Mute")
   tab.press("space")
   expect read(tab, "#rope") == "Rung today at 01:00" and tab.is_visible("Unmute")
@@ -60,9 +56,7 @@ test "the list of valleys keeps its own keys" {
 }
 
 test "P resumes and pauses after a look at the list of valleys" {
-  tab = open_game()
-  start_week(tab)
-  wait_until(tab, 60)
+  tab = open_at_one()
   tab.click(css("#valleys"))
   tab.press("escape")
   tab.press("p")

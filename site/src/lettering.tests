@@ -2,7 +2,7 @@
 import test_tabs { BrowserTab, css, wait }
 import ./paint/shapes { Lettering, Pen }
 import ./paint/spot { Spot, xy }
-import ./playing { open_game, run_to, start_between_minutes, start_week, wait_until }
+import ./playing { open_game, pause_at, run_to, start_between_minutes, start_week, wait_until }
 
 with test_tabs, Lettering = Reader {}
 
@@ -79,8 +79,7 @@ test "a tag's letters are as large as the villages' names, on a phone and on a l
   start_week(tab)
   wait_until(tab, 480)
   tab.click("Ring the bell")
-  wait_until(tab, 570)
-  tab.click("Pause")
+  pause_at(tab, 570)
   for width in [320, 360, 390, 430, 600, 640, 900, 1280] {
     Lettering.captions = []
     tab.resize(width, 800)

@@ -1,5 +1,7 @@
 import test_tabs { BrowserTab, TestColor, css, open_tab }
-import ./playing { color_on, open_game, read, start_week, visit_valley, wait_until, window_widths }
+import ./playing {
+  color_on, open_at_one, open_game, read, start_week, visit_valley, wait_until, window_widths,
+}
 import ./rules/levels { Level }
 
 with test_tabs
@@ -71,9 +73,7 @@ test "a tag is lettered in dark ink on its bell's color" {
 }
 
 test "a click on the tower rings it" {
-  tab = open_game()
-  start_week(tab)
-  wait_until(tab, 60)
+  tab = open_at_one()
   tab.click("Your tower")
   expect read(tab, "#rope") == "Rung today at 01:00" and tab.is_disabled("Your tower")
 }

@@ -1,7 +1,7 @@
 import test_tabs { BoundingBox, BrowserTab, css, open_blank_tab, wait }
 import ./playing {
   finish_day, finish_week, open_game, play_days, read, run_to, start_between_minutes, start_week,
-  visit_valley, wait_until, window_widths,
+  three_steeples_win, visit_valley, wait_until, window_widths,
 }
 
 with test_tabs
@@ -17,7 +17,7 @@ test "a win in par earns three stars, which outlast a reload" {
   set_time_limit(120s)
   tab = open_game()
   start_week(tab)
-  play_days(tab, [585, 405, 225])
+  play_days(tab, three_steeples_win)
 
   // This pixel is in the wake of Cray's ring one second into the festival, and is dark again after.
   night = tab.color_at(css("#life"), 653.0, 391.0)
@@ -56,7 +56,7 @@ test "a win that's two days over par earns one star, and offers to show the way"
   tab = open_game()
   start_week(tab)
   for _ in 0..2 { finish_day(tab) }
-  play_days(tab, [585, 405, 225])
+  play_days(tab, three_steeples_win)
   expect read(tab, "#par, #day, #spread") == "Par 3 · Best 5 days | Friday | 11m"
   expect read(tab, ".result p")
     == "The valley agrees. ★☆☆ The noons came within 11m of each other in 5 days. Par is 3."
@@ -69,7 +69,7 @@ test "a slower win doesn't replace a quicker one" {
   tab.store(:local, "records", `{"fewest_days":{"three_steeples":3}}`)
   start_week(tab)
   finish_day(tab)
-  play_days(tab, [585, 405, 225])
+  play_days(tab, three_steeples_win)
   expect read(tab, ".result .stars") == "★★☆"
   expect stars_listed(tab) == "★★★ ☆☆☆"
 }
@@ -108,9 +108,9 @@ test "one tap too many on the step button doesn't dismiss a win" {
   tab = open_game()
   tab.resize(390, 800)
   start_week(tab)
-  play_days(tab, [585, 405])
+  play_days(tab, three_steeples_win[..2])
   (step, belfry) = (tab.bounding_box("10 min"), tab.bounding_box(css(".belfry")))
-  play_days(tab, [225])
+  play_days(tab, three_steeples_win[2..])
   tab.point_at(css(".belfry"), step.x - belfry.x + 20.0, step.y - belfry.y + step.height - 4.0)
   tab.pointer_down()
   tab.pointer_up()
@@ -144,7 +144,7 @@ test "however a week ends, no new button appears where the player may still be p
   start_week(tab)
   before = buttons_by_width(tab, "main button:enabled")
   if ending == :slow { finish_day(tab) }
-  if ending is :in_par | :slow { play_days(tab, [585, 405, 225]) }
+  if ending is :in_par | :slow { play_days(tab, three_steeples_win) }
   finish_week(tab)
   if ending == :watched {
     tab.click("Show me how")

@@ -1,6 +1,7 @@
 import test_tabs
 import ./playing {
-  finish_day, open_game, play_days, read, resume_between_minutes, run_to, start_week, wait_until,
+  finish_day, open_game, play_days, read, resume_between_minutes, run_to, start_week,
+  three_steeples_win, wait_until,
 }
 
 with test_tabs
@@ -30,7 +31,7 @@ test "a ring that would win is ticked" {
   set_time_limit(120s)
   tab = open_game()
   start_week(tab)
-  play_days(tab, [585, 405])
+  play_days(tab, three_steeples_win[..2])
   wait_until(tab, 225)
   expect read(tab, ".wins") == "Ring now ✓ 15m"
 }

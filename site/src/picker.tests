@@ -1,7 +1,7 @@
 import test_tabs { css, wait }
 import ./playing {
   Popup, is_open, minute_shown, open_at_one, open_game, play_days, press_beside, read, start_week,
-  tab_back_to, visit_valley, wait_until,
+  tab_back_to, three_steeples_win, visit_valley, wait_until,
 }
 
 with test_tabs
@@ -100,7 +100,7 @@ test "before a week and after it, opening the list changes nothing" {
   for is_won in [false, true] {
     if is_won {
       start_week(tab)
-      play_days(tab, [585, 405, 225])
+      play_days(tab, three_steeples_win)
     }
 
     before = read(tab, "main")

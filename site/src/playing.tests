@@ -1,6 +1,10 @@
 // Steps that the page tests share.
 import test_tabs { BrowserTab, TestColor, css, open_tab, wait }
 
+// The ring times that win these valleys in par. They're written out, and not read from the game.
+pub const three_steeples_win = [585, 405, 225]
+pub const high_noon_win = [420, 825, 870, 1290, 1320, 1320]
+
 // A page with few frames is quick to play through.
 pub fn open_game(address: Str = "/") -> BrowserTab {
   tab = open_tab(address)
@@ -12,9 +16,11 @@ pub fn start_week(tab: BrowserTab) { tab.click("Start the week") }
 
 pub fn read(tab: BrowserTab, selector: Str) -> Text { tab.texts(css(selector)).join(" | ") }
 
+pub fn says_kept(tab: BrowserTab) -> Bool { tab.is_visible("Your week was kept") }
+
 pub fn is_waiting(tab: BrowserTab) -> Bool {
   tab.is_visible("Start the week")
-    and not tab.is_visible("Your week was kept")
+    and not says_kept(tab)
     and read(tab, "#day, #time, .rung") == "Monday | 00:00"
 }
 
@@ -41,6 +47,15 @@ pub fn open_at_one() -> BrowserTab {
   tab = open_game()
   start_week(tab)
   wait_until(tab, 60)
+  tab
+}
+
+// Valley 42 on Wednesday at 12:00, after two silent days.
+pub fn pause_in_valley_42() -> BrowserTab {
+  tab = open_game("/?valley=42")
+  start_week(tab)
+  for _ in 0..2 { finish_day(tab) }
+  pause_at(tab, 720)
   tab
 }
 
@@ -94,6 +109,18 @@ pub fn play_days(tab: BrowserTab, rings: [Int]) {
 pub fn finish_week(tab: BrowserTab) {
   while not tab.is_visible(css(".result")) { finish_day(tab) }
 }
+
+// A week as browsers already hold it. It doesn't use the game's own encoder, so that a change to
+// that can't go unnoticed.
+pub fn bookmark(valley: Str, rings: [Int] = [], now: Int = 0) -> Text {
+  minutes = rings.map(it => "{it}").join(",")
+  "\{\"valley\":\"{valley}\",\"rings\":[{minutes}],\"now\":{now}}"
+}
+
+// Puts a week in the browser, as another tab would.
+pub fn store_week(tab: BrowserTab, text: Str) { tab.store(:local, "week", text) }
+
+pub fn stored_week(tab: BrowserTab) -> Text? { tab.stored(:local, "week") }
 
 // A canvas's color at a pixel, such as "#ffd76a".
 pub fn hex_at(tab: BrowserTab, canvas: Str, x: F64, y: F64) -> Text {

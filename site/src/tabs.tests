@@ -2,7 +2,7 @@
 import json
 import random
 import test_tabs { BrowserTab, open_blank_tab, wait }
-import ./playing { minute_shown, read, start_week, visit_valley }
+import ./playing { minute_shown, read, says_kept, start_week, stored_week, visit_valley }
 import ./rules/levels { Level }
 import ./rules/play { Bookmark }
 import ./words { clock_time, day_names }
@@ -167,10 +167,10 @@ fn Browser.compare(self) {
     expect read(tab, ".rung") == screen.rings.map(clock_time).join(" | ")
     expect tab.is_visible("Start the week") == (screen.stage == :waiting)
     expect tab.is_visible("Resume") == (screen.stage == :paused)
-    expect tab.is_visible("Your week was kept") == screen.says_kept
+    expect says_kept(tab) == screen.says_kept
   }
 
-  stored = @tabs[0].stored(:local, "week")
+  stored = stored_week(@tabs[0])
   expect (stored is none) == (@kept is none)
   (some(text), some(kept)) = (stored, @kept) else return
   mark = json.decode<Bookmark>(text)

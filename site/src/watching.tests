@@ -1,8 +1,8 @@
 // "Show me how", from the page.
 import test_tabs { BrowserTab, css, open_tab, wait }
 import ./playing {
-  finish_day, finish_week, minute_of, open_game, open_grid, play_days, read, start_week,
-  visit_valley, wait_until,
+  finish_day, finish_week, minute_of, open_game, open_grid, pause_at, play_days, read, start_week,
+  three_steeples_win, visit_valley, wait_until,
 }
 
 with test_tabs
@@ -12,7 +12,7 @@ fn win_on_thursday() -> BrowserTab {
   tab = open_game()
   start_week(tab)
   finish_day(tab)
-  play_days(tab, [585, 405, 225])
+  play_days(tab, three_steeples_win)
   tab
 }
 
@@ -44,7 +44,7 @@ test "after a lost week the way is shown, and it earns nothing until it's copied
   tab.click("Your turn")
   expect read(tab, "#day, #time, .rung") == "Monday | 00:00" and not tab.is_visible("Watching")
   start_week(tab)
-  play_days(tab, [585, 405, 225])
+  play_days(tab, three_steeples_win)
   expect read(tab, ".days li, .village") == shown and read(tab, ".result .stars") == "★★★"
   expect read(tab, ".result button") == "Play again | Next valley"
   expect total_stars(tab) == "3 of 300"
@@ -105,8 +105,7 @@ test "a watched week can be paused, and Start over or another valley ends it at 
   is_starting_over = each(true, false)
   tab = win_on_thursday()
   tab.click("Show me how")
-  wait_until(tab, 600)
-  tab.click("Pause")
+  pause_at(tab, 600)
   wait(2s)
   expect read(tab, "#time, #rope") == "10:00 | Rung today at 09:45" and tab.is_visible("Watching")
   if is_starting_over { tab.click("Start over") } else { visit_valley(tab, "The Long Meadow") }
