@@ -1,8 +1,53 @@
 // Whether Space rings or presses a button, for every button and every way of getting to it.
-import test_tabs { BrowserTab, css, open_tab, wait }
-import ./playing { Popup, is_open, open_at_one, press_beside, read, start_week, tab_back_to }
+import test_tabs { BrowserTab, css, open_tab, role, wait }
+import ./playing {
+  Popup, finish_day, is_open, open_at_one, press_beside, read, start_week, tab_back_to,
+}
 
 with test_tabs
+
+test "Space rings even after another button was clicked, and leaves that button alone" {
+  tab = open_at_one()
+  tab.click("Mute")
+  tab.press("space")
+  expect read(tab, "#rope") == "Rung today at 01:00" and tab.is_visible("Unmute")
+}
+
+test "a pause by the keys doesn't give Space to the button that was clicked" {
+  tab = open_at_one()
+  tab.click("Mute")
+  tab.press("p")
+  tab.press("space")
+  expect read(tab, "#rope") == "Rung today at 01:00" and tab.is_visible("Unmute")
+}
+
+test "Space presses Pause when Tab has reached it, and rings when Shift+Tab has reached the bell" {
+  tab = open_at_one()
+  tab.press("tab")
+  tab.press("space")
+  wait(2s)
+  expect read(tab, "#time, #rope") == "01:00 | Ring the bell" and tab.is_visible("Resume")
+  tab.press("shift+tab")
+  tab.press("space")
+  expect read(tab, "#rope") == "Rung today at 01:00"
+}
+
+test "Space steps ten minutes when Tab has reached that button" {
+  tab = open_at_one()
+  for key in ["p", "tab", "tab", "space"] { tab.press(key) }
+  wait(2s)
+  expect read(tab, "#time, #rope") == "01:10 | Ring the bell" and tab.is_visible("Resume")
+}
+
+test "Space opens the help when Shift+Tab has reached it, and again once it's been closed" {
+  tab = open_at_one()
+  for key in ["p", "shift+tab", "space"] { tab.press(key) }
+  expect tab.is_visible(role(:button, "Close"))
+  tab.press("escape")
+  expect not tab.is_visible(role(:button, "Close"))
+  tab.press("space")
+  expect tab.is_visible(role(:button, "Close")) and read(tab, "#rope") == "Ring the bell"
+}
 
 // The buttons that Tab stops at during a week.
 const stops = 9
@@ -114,4 +159,16 @@ test "the bell rings as Space goes down, so holding it through midnight doesn't 
   tab.key_repeat("space")
   tab.key_up("space")
   expect read(tab, "#day, #rope, .rung") == "Tuesday | Ring the bell | 01:00"
+}
+
+test "a key that's held through midnight doesn't spend the next ring" {
+  key = each("space", "enter")
+  tab = open_at_one()
+  tab.key_down(key)
+  expect read(tab, "#rope") == "Rung today at 01:00"
+  finish_day(tab)
+  tab.focus(css("#rope"))
+  tab.key_repeat(key)
+  tab.key_up(key)
+  expect read(tab, "#day, #rope") == "Tuesday | Ring the bell"
 }

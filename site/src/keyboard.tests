@@ -1,5 +1,6 @@
-import test_tabs { css, role, wait }
-import ./playing { finish_day, minute_shown, open_at_one, open_game, read, start_week, wait_until }
+// The keys that play the game. focus.tests has whether Space rings or presses a button.
+import test_tabs { css, wait }
+import ./playing { minute_shown, open_at_one, open_game, read, start_week, wait_until }
 
 with test_tabs
 
@@ -17,33 +18,6 @@ test "a day can be played with the keys alone" {
   tab.press("h")
   wait(5s)
   expect read(tab, "#day") == "Tuesday"
-}
-
-test "a key that's held through midnight doesn't spend the next ring" {
-  key = each("space", "enter")
-  tab = open_at_one()
-  tab.key_down(key)
-  expect read(tab, "#rope") == "Rung today at 01:00"
-  finish_day(tab)
-  tab.focus(css("#rope"))
-  tab.key_repeat(key)
-  tab.key_up(key)
-  expect read(tab, "#day, #rope") == "Tuesday | Ring the bell"
-}
-
-test "Space rings even after another button was clicked, and leaves that button alone" {
-  tab = open_at_one()
-  tab.click("Mute")
-  tab.press("space")
-  expect read(tab, "#rope") == "Rung today at 01:00" and tab.is_visible("Unmute")
-}
-
-test "a pause by the keys doesn't give Space to the button that was clicked" {
-  tab = open_at_one()
-  tab.click("Mute")
-  tab.press("p")
-  tab.press("space")
-  expect read(tab, "#rope") == "Rung today at 01:00" and tab.is_visible("Unmute")
 }
 
 test "the list of valleys keeps its own keys" {
@@ -82,32 +56,4 @@ test "the keys pause, step and hurry, whichever control has the focus" {
     expect tab.count(css("[role=option]")) == 0
     tab.press("tab")
   }
-}
-
-test "Space presses Pause when Tab has reached it, and rings when Shift+Tab has reached the bell" {
-  tab = open_at_one()
-  tab.press("tab")
-  tab.press("space")
-  wait(2s)
-  expect read(tab, "#time, #rope") == "01:00 | Ring the bell" and tab.is_visible("Resume")
-  tab.press("shift+tab")
-  tab.press("space")
-  expect read(tab, "#rope") == "Rung today at 01:00"
-}
-
-test "Space steps ten minutes when Tab has reached that button" {
-  tab = open_at_one()
-  for key in ["p", "tab", "tab", "space"] { tab.press(key) }
-  wait(2s)
-  expect read(tab, "#time, #rope") == "01:10 | Ring the bell" and tab.is_visible("Resume")
-}
-
-test "Space opens the help when Shift+Tab has reached it, and again once it's been closed" {
-  tab = open_at_one()
-  for key in ["p", "shift+tab", "space"] { tab.press(key) }
-  expect tab.is_visible(role(:button, "Close"))
-  tab.press("escape")
-  expect not tab.is_visible(role(:button, "Close"))
-  tab.press("space")
-  expect tab.is_visible(role(:button, "Close")) and read(tab, "#rope") == "Ring the bell"
 }

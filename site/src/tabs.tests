@@ -1,13 +1,165 @@
-// Two tabs of one browser, against a plain model of which week each shows and which is kept.
+// The kept week when a browser has two tabs: first case by case, and then against a model.
 import json
 import random
-import test_tabs { BrowserTab, open_blank_tab, wait }
-import ./playing { minute_shown, read, says_kept, start_week, stored_week, visit_valley }
+import test_tabs { BrowserTab, open_blank_tab, open_tab, wait }
+import ./playing {
+  bookmark, finish_week, high_noon_win, is_waiting, minute_shown, open_at_one, open_game, pause_at,
+  pause_in_valley_42, play_days, read, says_kept, start_week, store_week, stored_week,
+  three_steeples_win, visit_valley, wait_until,
+}
 import ./rules/levels { Level }
 import ./rules/play { Bookmark }
 import ./words { clock_time, day_names }
 
 with test_tabs
+
+test "with two tabs, the week that was played last is kept, and neither follows the other" {
+  set_time_limit(120s)
+  first = open_at_one()
+  second = open_game("/?valley=6")
+  start_week(second)
+  wait_until(second, 60)
+  first.click("Pause")
+  pause_at(second, 240)
+  expect read(first, "#valleys") == "1. Three Steeples" and minute_shown(first) < 180
+
+  // The first tab's week isn't the kept one, so looking at it or giving it up changes nothing.
+  first.click("How to play")
+  first.press("escape")
+  first.click("Start over")
+  expect read(open_tab("/"), "#valleys, #time") == "6. The Night Bell | 04:00"
+}
+
+test "a waiting tab doesn't notice a later week, and starting there replaces it unannounced" {
+  set_time_limit(120s)
+  first = open_game("/?valley=42")
+  second = pause_in_valley_42()
+  second.reload()
+  expect is_waiting(first)
+  start_week(first)
+  pause_at(first, 60)
+  expect read(second, "#day, #time, #spread") == "Wednesday | 12:00 | 9h 58m"
+  expect says_kept(second)
+  second.reload()
+  expect read(second, "#day, #time") == "Monday | 01:00"
+}
+
+test "a tab that was left running comes into view paused, and spares a later week" {
+  set_time_limit(4m)
+  first = open_game("/?valley=100")
+  start_week(first)
+  wait_until(first, 60)
+  first.hide()
+  second = open_game()
+  second.click("Resume")
+  play_days(second, high_noon_win[..5])
+  pause_at(second, 360)
+  second.close()
+  first.show()
+  wait(30s)
+  expect read(first, "#day, #time") == "Monday | 01:00" and first.is_visible("Resume")
+  first.reload()
+  expect read(first, "#day, #time, #spread") == "Saturday | 06:00 | 1h 01m"
+  first.click("Resume")
+  play_days(first, high_noon_win[5..])
+  expect read(first, "#spread, .result .stars") == "16m | ★★★"
+}
+
+test "giving up an old week spares the one that another tab has played on to" {
+  set_time_limit(4m)
+  firsts = List.filled_by(2, _ => open_blank_tab())
+  second = open_game("/?valley=100")
+  start_week(second)
+  pause_at(second, 60)
+  for tab in firsts {
+    tab.set_frame_rate(4)
+    tab.visit("/")
+    expect read(tab, "#valleys, #day, #time") == "100. High Noon | Monday | 01:00"
+    tab.hide()
+  }
+
+  second.click("Resume")
+  play_days(second, high_noon_win[..5])
+  pause_at(second, 360)
+  for i, first in firsts {
+    first.show()
+    if i == 0 { first.click("Start over") } else { visit_valley(first, "Three Dales") }
+    expect is_waiting(first)
+    second.reload()
+    expect read(second, "#day, #time") == "Saturday | 06:00"
+  }
+
+  second.click("Start over")
+  second.reload()
+  expect read(second, "#valleys") == "100. High Noon" and is_waiting(second)
+}
+
+test "giving up a week spares another tab's, even one that's at the same minute of the same valley" {
+  set_time_limit(120s)
+  first = open_at_one()
+  first.click("Pause")
+  second = open_game()
+  second.click("Start over")
+  start_week(second)
+  pause_at(second, 60)
+  first.click("Start over")
+  second.reload()
+  expect read(second, "#time") == "01:00" and says_kept(second)
+}
+
+test "a week's last step doesn't forget the one that another tab has started since" {
+  set_time_limit(120s)
+  first = open_blank_tab()
+  store_week(first, bookmark("three_steeples", now: 10075))
+  first.visit("/")
+  second = open_game()
+  second.click("Start over")
+  start_week(second)
+  pause_at(second, 60)
+  first.click("10 min")
+  expect first.is_visible("Try again")
+  second.reload()
+  expect read(second, "#day, #time") == "Monday | 01:00"
+}
+
+test "watching keeps nothing, and leaves another tab's week alone" {
+  set_time_limit(4m)
+  tab = open_game()
+  start_week(tab)
+  finish_week(tab)
+  others = bookmark("three_steeples", rings: [30], now: 60)
+  store_week(tab, others)
+  tab.click("Show me how")
+  pause_at(tab, 600)
+  expect stored_week(tab) == others
+  if each(true, false) { tab.click("Start over") } else { finish_week(tab) }
+  expect stored_week(tab) == others
+}
+
+test "every other way to a new week begins afresh, though one is kept in its valley" {
+  set_time_limit(4m)
+  others = bookmark("three_steeples", rings: [30], now: 60)
+  tab = open_game()
+  for button in ["Start over", "Play again", "Try again", "Show me how", "Your turn"] {
+    if button is "Play again" | "Try again" | "Show me how" { start_week(tab) }
+    if button == "Play again" { play_days(tab, three_steeples_win) }
+    if button != "Start over" { finish_week(tab) }
+    store_week(tab, others)
+    tab.click(button)
+    expect (button, read(tab, "#day, #time, .rung")) == (button, "Monday | 00:00")
+    expect not says_kept(tab) and stored_week(tab) == others
+  }
+}
+
+test "choosing the valley that's open doesn't take up another tab's week there" {
+  tab = open_at_one()
+  tab.click("Pause")
+  store_week(tab, bookmark("three_steeples", rings: [30], now: 600))
+  visit_valley(tab, "Three Steeples")
+  expect read(tab, "#time, .rung") == "01:00" and not says_kept(tab)
+}
+
+// The rest is a plain model of which week each tab shows and which is kept.
 
 type Move =
   | start_or_pause
