@@ -3,11 +3,12 @@
 
 The page's tests have no way to make the browser lose a canvas.
 """
-import functools, http.server, json, os, signal, subprocess, tempfile, threading, time
+import json
 
-FLAGS = [
-    "--headless", "--disable-background-networking", "--remote-debugging-pipe", "--enable-gpu",
-    "--use-angle=swiftshader", "--ignore-gpu-blocklist", "--enable-gpu-rasterization",
+from chromium import Page, open_browser
+
+GPU_FLAGS = [
+    "--enable-gpu", "--use-angle=swiftshader", "--ignore-gpu-blocklist", "--enable-gpu-rasterization",
 ]
 
 HELPERS = """
@@ -28,87 +29,19 @@ async function pictures() {
 """
 
 
-class Site(http.server.SimpleHTTPRequestHandler):
-    def log_message(self, *_):
-        pass
+def open_valley_42(browser, kept_at=None):
+    """It has a week kept at this minute, if one is given."""
+    week = json.dumps({"valley": "long_shadows", "rings": [], "now": kept_at})
+    keep = "" if kept_at is None else f"localStorage.week = '{week}'"
+    return Page(browser, "/?valley=42", HELPERS + keep)
 
 
-class Chromium:
-    def __init__(self, profile):
-        program = os.environ.get("CHROME_PATH") or os.environ.get("CHROME") or "chromium"
-        flags = [*FLAGS, f"--user-data-dir={profile}"]
-        if os.environ.get("STET_NO_BROWSER_SANDBOX") == "1":
-            flags.append("--no-sandbox")
-
-        # DevTools reads descriptor 3 and writes to 4.
-        self.process = subprocess.Popen(
-            ["sh", "-c", 'exec "$@" 3<&0 4>&1 </dev/null >/dev/null', "sh", program, *flags],
-            stdin=subprocess.PIPE, stdout=subprocess.PIPE, stderr=subprocess.DEVNULL,
-            start_new_session=True,
-        )
-        self.calls = 0
-        self.unread = b""
-
-    def call(self, method, session=None, **params):
-        self.calls += 1
-        message = {"id": self.calls, "method": method, "params": params}
-        if session:
-            message["sessionId"] = session
-        self.process.stdin.write(json.dumps(message).encode() + b"\0")
-        self.process.stdin.flush()
-        while True:
-            while b"\0" not in self.unread:
-                more = self.process.stdout.read1()
-                assert more, "Chromium has gone."
-                self.unread += more
-            text, self.unread = self.unread.split(b"\0", 1)
-            reply = json.loads(text)
-            if reply.get("id") == self.calls:
-                assert "result" in reply, reply
-                return reply["result"]
-
-    def close(self):
-        os.killpg(self.process.pid, signal.SIGKILL)
-        self.process.wait()
-
-
-class Page:
-    """Valley 42, in a window of its own, and with a week kept at this minute if one is given."""
-
-    def __init__(self, browser, site, kept_at=None):
-        context = browser.call("Target.createBrowserContext")
-        target = browser.call("Target.createTarget", url="about:blank", **context)
-        session = browser.call("Target.attachToTarget", flatten=True, **target)["sessionId"]
-        self.call = functools.partial(browser.call, session=session)
-        week = json.dumps({"valley": "long_shadows", "rings": [], "now": kept_at})
-        keep = "" if kept_at is None else f"localStorage.week = '{week}'"
-        self.call("Page.enable")
-        self.call("Page.addScriptToEvaluateOnNewDocument", source=HELPERS + keep)
-        self.call("Page.navigate", url=f"{site}/?valley=42")
-        self.wait_until("document.querySelector('canvas') != null")
-
-    def run(self, code):
-        reply = self.call("Runtime.evaluate", expression=code, awaitPromise=True, returnByValue=True)
-        assert "exceptionDetails" not in reply, reply
-        return reply["result"].get("value")
-
-    def press(self, label):
-        buttons = "[...document.querySelectorAll('button')]"
-        self.run(f"{buttons}.find(button => button.textContent == '{label}').click()")
-
-    def wait_until(self, condition):
-        deadline = time.monotonic() + 60
-        while not self.run(condition):
-            assert time.monotonic() < deadline, f"It never came true that {condition}"
-            time.sleep(0.05)
-
-
-def check(browser, site):
+def check(browser):
     pages = {
-        "waiting": Page(browser, site),
-        "paused": Page(browser, site, kept_at=780),
-        "over": Page(browser, site, kept_at=10079),
-        "running": Page(browser, site, kept_at=780),
+        "waiting": open_valley_42(browser),
+        "paused": open_valley_42(browser, kept_at=780),
+        "over": open_valley_42(browser, kept_at=10079),
+        "running": open_valley_42(browser, kept_at=780),
     }
     pages["over"].press("10 min")
     pages["over"].wait_until("read('.result') != null")
@@ -137,13 +70,5 @@ def check(browser, site):
     assert pages["running"].run("read('.pacing button')") == "Pause"
 
 
-server = http.server.ThreadingHTTPServer(
-    ("127.0.0.1", 0), functools.partial(Site, directory=os.environ["SITE"])
-)
-threading.Thread(target=server.serve_forever, daemon=True).start()
-with tempfile.TemporaryDirectory(ignore_cleanup_errors=True) as scratch:
-    chromium = Chromium(scratch)
-    try:
-        check(chromium, "http://%s:%d" % server.server_address)
-    finally:
-        chromium.close()
+with open_browser(GPU_FLAGS) as browser:
+    check(browser)
