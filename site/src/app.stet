@@ -14,7 +14,6 @@ import ./pace
 import ./paint/shapes { CanvasText, Lettering }
 import ./picker { ValleyPicker }
 import ./records
-import ./rules/levels
 import ./rules/play { Play }
 import ./session
 import ./toolbar { Toolbar }
@@ -75,7 +74,7 @@ view Page() {
           <Outlook/>
           <Rope/>
           <Pacing/>
-          <p class="hint">{levels.hint(game.level)}</p>
+          <p class="hint">{game.level.hint()}</p>
         }
       </section>
       <Chart/>

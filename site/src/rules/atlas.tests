@@ -60,9 +60,8 @@ test "a ridge hides some bell, the tower's time can get to everyone, and the hin
   expect reached.size == places.size + 1
 
   hidden = hidden_names(layout)
-  expect levels.hint(level).starts_with("{hidden.join(" and ")} can't hear you.")
-    == (hidden.size > 0)
-  expect levels.hint(level).contains("can't hear") == (hidden.size > 0)
+  expect level.hint().starts_with("{hidden.join(" and ")} can't hear you.") == (hidden.size > 0)
+  expect level.hint().contains("can't hear") == (hidden.size > 0)
 }
 
 test "the villages' initials tell them apart on the dial" {

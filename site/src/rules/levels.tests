@@ -1,4 +1,4 @@
-import ./land
+import ./land { Point }
 import ./week { Week }
 
 // The time of each day's ring, and how far apart it leaves the noons. These came from a separate
@@ -64,7 +64,7 @@ fn cottages(place: Point) -> List<Point> { points_round(place, (-62, 64), (-20, 
 fn points_round(place: Point, across: (Int, Int), down: (Int, Int)) -> List<Point> {
   var points = List<Point>()
   for x in across.0..=across.1 {
-    for y in down.0..=down.1 { points.push(at(place.x + x, place.y + y)) }
+    for y in down.0..=down.1 { points.push(Point { x: place.x + x, y: place.y + y }) }
   }
 
   points
