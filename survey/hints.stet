@@ -10,26 +10,26 @@ import ./search
 // Giving up less than this for a night isn't worth telling of.
 const least_sacrifice = 30
 
-pub fn write(layout: Valley, way: [RingTime]) -> Text {
-  "{about_the_map(layout)} {about_the_way(layout, way)}"
+pub fn write(valley: Valley, way: [RingTime]) -> Text {
+  "{about_the_map(valley)} {about_the_way(valley, way)}"
 }
 
-fn about_the_map(layout: Valley) -> Text {
-  hidden = maps.out_of_earshot(layout).map(it => it.name)
+fn about_the_map(valley: Valley) -> Text {
+  hidden = maps.out_of_earshot(valley).map(it => it.name)
   if hidden.size > 0 { return "{hidden.join(" and ")} can't hear you." }
-  lonely = layout.villages.filter(
-    it => not layout.villages.any(other => layout.carries(other.place, it.place))
+  lonely = valley.villages.filter(
+    it => not valley.villages.any(other => valley.carries(other.place, it.place))
   )
   if lonely is [village] { return "{village.name} hears no bell but yours." }
   delays =
-    layout.villages.filter_map(it => (try layout.delay(layout.tower, it.place), it.name)).sorted()
+    valley.villages.filter_map(it => (try valley.delay(valley.tower, it.place), it.name)).sorted()
   ((soonest, near), (latest, far)) = (delays[0], delays[delays.size - 1])
   "{far} hears you {duration(latest - soonest)} after {near}."
 }
 
-fn about_the_way(layout: Valley, way: [RingTime]) -> Text {
-  earshot = Earshot(layout)
-  var night = Night(layout), sacrifices = List<(Int, Int)>()
+fn about_the_way(valley: Valley, way: [RingTime]) -> Text {
+  earshot = Earshot(valley)
+  var night = Night(valley), sacrifices = List<(Int, Int)>()
   for day, time in way {
     lowest = search.rings_every(15).map(ring => (copy night).next(earshot, ring).spread()).min()
       else panic("no rings")

@@ -30,41 +30,41 @@ fn find(number: Int, par: Int, widths: [Int]) -> Entry {
   (size, hides) = ([7, 4, 6, 3, 5][number % 5], number % 3 == 0)
   var rng = random.new(number)
   loop {
-    var layout = maps.draw(edit rng, size, most_hidden: if hides { 2 } else { 0 }) else continue
-    if (hides and maps.out_of_earshot(layout).is_empty()) or not reaches_everyone(layout) {
+    var valley = maps.draw(edit rng, size, most_hidden: if hides { 2 } else { 0 }) else continue
+    if (hides and maps.out_of_earshot(valley).is_empty()) or not reaches_everyone(valley) {
       continue
     }
 
-    for i in 0..layout.villages.size { layout.villages[i].name = names.pick(edit rng, i) }
+    for i in 0..valley.villages.size { valley.villages[i].name = names.pick(edit rng, i) }
     for _ in 0..noons_per_map {
-      scatter_noons(edit layout, edit rng)
-      way = planned_way(layout, par, widths) else continue
-      return Entry { hint: hints.write(layout, way), way, valley: layout }
+      scatter_noons(edit valley, edit rng)
+      way = planned_way(valley, par, widths) else continue
+      return Entry { hint: hints.write(valley, way), way, valley }
     }
   }
 }
 
-fn reaches_everyone(layout: Valley) -> Bool {
-  var reached: List<Point> = [layout.tower]
-  for _ in layout.villages {
-    reached = maps.bells(layout)
-      .filter(place => reached.any(it => it == place or layout.carries(it, place)))
+fn reaches_everyone(valley: Valley) -> Bool {
+  var reached: List<Point> = [valley.tower]
+  for _ in valley.villages {
+    reached = maps.bells(valley)
+      .filter(place => reached.any(it => it == place or valley.carries(it, place)))
   }
 
-  reached.size == layout.villages.size + 1
+  reached.size == valley.villages.size + 1
 }
 
-fn scatter_noons(edit layout: Valley, edit rng: Rng) {
+fn scatter_noons(edit valley: Valley, edit rng: Rng) {
   (middle, reach) = (rng.between(54, 90), rng.between(18, 72))
-  for edit village in layout.villages {
+  for edit village in valley.villages {
     village.first_noon = time_of_day((middle + rng.between(-reach, reach)) * 10)
   }
 }
 
 // A way that wins in par, if the search finds none quicker, and if it takes planning.
-fn planned_way(layout: Valley, par: Int, widths: [Int]) -> List<RingTime>? {
-  if clock.span_of(layout.villages.map(it => it.first_noon)).length < 240 { return none }
-  if quickest_wins(layout, [none], 1).size > 0 { return none }
+fn planned_way(valley: Valley, par: Int, widths: [Int]) -> List<RingTime>? {
+  if clock.span_of(valley.villages.map(it => it.first_noon)).length < 240 { return none }
+  if quickest_wins(valley, [none], 1).size > 0 { return none }
 
   // Nor does the lowest "Ring now" make par for a player who aims more finely, or may stay silent.
   choices = rings_every(15) + [none]
@@ -75,14 +75,14 @@ fn planned_way(layout: Valley, par: Int, widths: [Int]) -> List<RingTime>? {
     rings_every(5),
     rings_every(1),
   ] {
-    if quickest_wins(layout, greedy, 1, days: par).size > 0 { return none }
+    if quickest_wins(valley, greedy, 1, days: par).size > 0 { return none }
   }
 
   var wins = List<search.Rings>()
   for width in widths {
-    wins = quickest_wins(layout, choices, width, days: par)
+    wins = quickest_wins(valley, choices, width, days: par)
     if (try wins.first()).size < par { return none }
   }
 
-  search.steadiest(layout, wins)
+  search.steadiest(valley, wins)
 }

@@ -23,31 +23,31 @@ pub fn draw(edit rng: Rng, size: Int, most_hidden: Int) -> Valley? {
   }
 
   tower = try point_at(xy(F64(rng.between(120, 880)), F64(rng.between(110, 480))))
-  var layout = Valley { tower, villages: [], ridges: ranges.flat_map(it => it) }
-  mountains = scenery.rough_ground(layout).0
+  var valley = Valley { tower, villages: [], ridges: ranges.flat_map(it => it) }
+  mountains = scenery.rough_ground(valley).0
   if buildings.tower_area(spot_of(tower)).overlap_with(mountains) > 0.0 { return none }
   for attempt in 1..6000 {
-    if layout.villages.size == size { break }
+    if valley.villages.size == size { break }
 
     // One badly placed village can leave no room for the rest.
-    if attempt % 300 == 0 and layout.villages.size > 0 {
-      _ = layout.villages.remove(rng.below(layout.villages.size))
+    if attempt % 300 == 0 and valley.villages.size > 0 {
+      _ = valley.villages.remove(rng.below(valley.villages.size))
     }
 
     place = try point_at(xy(F64(rng.between(110, 890)), F64(rng.between(100, 490))))
-    if not is_good_site(layout, mountains, place) { continue }
-    layout.villages.push(Village { name: longest_name, place, first_noon: 0 })
-    fits = out_of_earshot(layout).size <= most_hidden
-      and letter_sizes.all(it => are_labels_clear(layout, it) and has_room_for_tags(layout, it))
-    if not fits { _ = layout.villages.pop() }
+    if not is_good_site(valley, mountains, place) { continue }
+    valley.villages.push(Village { name: longest_name, place, first_noon: 0 })
+    fits = out_of_earshot(valley).size <= most_hidden
+      and letter_sizes.all(it => are_labels_clear(valley, it) and has_room_for_tags(valley, it))
+    if not fits { _ = valley.villages.pop() }
   }
 
-  layout.villages.sort_by(it => it.place.x)
-  is_good = layout.villages.size == size
-    and fills_the_map(layout)
-    and ranges.all(range => hides_a_bell(layout, range))
-    and is_lake_clear(layout)
-  if is_good { layout } else { none }
+  valley.villages.sort_by(it => it.place.x)
+  is_good = valley.villages.size == size
+    and fills_the_map(valley)
+    and ranges.all(range => hides_a_bell(valley, range))
+    and is_lake_clear(valley)
+  if is_good { valley } else { none }
 }
 
 // The nearest point in round figures, if that's on the map.
@@ -93,30 +93,30 @@ fn gap(a: Ridge, b: Ridge) -> F64 {
   )
 }
 
-pub fn bells(layout: Valley) -> List<Point> { layout.villages.map(it => it.place) + [layout.tower] }
+pub fn bells(valley: Valley) -> List<Point> { valley.villages.map(it => it.place) + [valley.tower] }
 
-pub fn out_of_earshot(layout: Valley) -> List<Village> {
-  layout.villages.filter(it => not layout.carries(layout.tower, it.place))
+pub fn out_of_earshot(valley: Valley) -> List<Village> {
+  valley.villages.filter(it => not valley.carries(valley.tower, it.place))
 }
 
-fn is_good_site(layout: Valley, mountains: [Area], place: Point) -> Bool {
+fn is_good_site(valley: Valley, mountains: [Area], place: Point) -> Bool {
   area = buildings.village_area(spot_of(place))
-  not spot_of(place).is_within(185.0, bells(layout).map(spot_of))
+  not spot_of(place).is_within(185.0, bells(valley).map(spot_of))
     and Area { ..area, size: area.size + xy(16.0, 24.0) }.overlap_with(mountains) == 0.0
-    and bells(layout).all(bell => is_plain_to_see(layout, bell, place))
-    and layout.villages.all(it => is_plain_to_see(layout, place, it.place))
+    and bells(valley).all(bell => is_plain_to_see(valley, bell, place))
+    and valley.villages.all(it => is_plain_to_see(valley, place, it.place))
 }
 
 // Whether a player can tell by eye if a bell is heard at a village: its ring crosses the whole
 // steeple by a path that's well clear of the ridges, or else it misses every building.
-fn is_plain_to_see(layout: Valley, bell: Point, place: Point) -> Bool {
-  if layout.ridges.any(it => it.shadow(bell).is_empty()) { return false }
-  if not layout.carries(bell, place) {
-    return outline(place, 70, 30).all(it => not land.is_clear(layout.ridges, bell, it))
+fn is_plain_to_see(valley: Valley, bell: Point, place: Point) -> Bool {
+  if valley.ridges.any(it => it.shadow(bell).is_empty()) { return false }
+  if not valley.carries(bell, place) {
+    return outline(place, 70, 30).all(it => not land.is_clear(valley.ridges, bell, it))
   }
 
-  layout.ridges.all(it => gap(it, Ridge { from: bell, to: place }) >= 28.0)
-    and outline(place, 26, 26).all(it => land.is_clear(layout.ridges, bell, it))
+  valley.ridges.all(it => gap(it, Ridge { from: bell, to: place }) >= 28.0)
+    and outline(place, 26, 26).all(it => land.is_clear(valley.ridges, bell, it))
 }
 
 // Points round a box that takes in a village's spire.
@@ -133,26 +133,26 @@ fn outline(place: Point, half_width: Int, below: Int) -> List<Point> {
   points
 }
 
-fn built_areas(layout: Valley) -> List<Area> {
-  layout.villages.map(it => buildings.village_area(spot_of(it.place)))
-    + [buildings.tower_area(spot_of(layout.tower))]
+fn built_areas(valley: Valley) -> List<Area> {
+  valley.villages.map(it => buildings.village_area(spot_of(it.place)))
+    + [buildings.tower_area(spot_of(valley.tower))]
 }
 
 // No label leaves the map or covers another, and none hides a clock or the great bell.
-fn are_labels_clear(layout: Valley, letter_size: F64) -> Bool {
+fn are_labels_clear(valley: Valley, letter_size: F64) -> Bool {
   faces =
-    bells(layout).map(it => Area { middle: spot_of(it) - xy(0.0, 25.0), size: xy(56.0, 84.0) })
-  areas = labels.areas(layout, letter_size)
+    bells(valley).map(it => Area { middle: spot_of(it) - xy(0.0, 25.0), size: xy(56.0, 84.0) })
+  areas = labels.areas(valley, letter_size)
   every i, area in areas {
     area.is_on_map(margin: 2.0) and area.overlap_with(faces) + area.overlap_with(areas[..i]) == 0.0
   }
 }
 
 // The tower's ring gives every village a tag at about the same time.
-fn has_room_for_tags(layout: Valley, letter_size: F64) -> Bool {
-  fixtures = tags.fixtures(layout, letter_size)
+fn has_room_for_tags(valley: Valley, letter_size: F64) -> Bool {
+  fixtures = tags.fixtures(valley, letter_size)
   var taken = List<Area>()
-  for village in layout.villages {
+  for village in valley.villages {
     places = tags.places_round(spot_of(village.place), longest_tag, letter_size)
     best = places.first_where(it => it.overlap_with(fixtures) == 0.0) else return false
     if best.overlap_with(taken) > 0.0 { return false }
@@ -162,20 +162,20 @@ fn has_room_for_tags(layout: Valley, letter_size: F64) -> Bool {
   true
 }
 
-fn fills_the_map(layout: Valley) -> Bool {
-  places = bells(layout)
+fn fills_the_map(valley: Valley) -> Bool {
+  places = bells(valley)
   places.any(it => it.x <= 260)
     and places.any(it => it.x >= 740)
     and places.any(it => it.y <= 190)
     and places.any(it => it.y >= 380)
 }
 
-fn hides_a_bell(layout: Valley, range: [Ridge]) -> Bool {
-  bells(layout).any(bell => layout.villages.any(it => not land.is_clear(range, bell, it.place)))
+fn hides_a_bell(valley: Valley, range: [Ridge]) -> Bool {
+  bells(valley).any(bell => valley.villages.any(it => not land.is_clear(range, bell, it.place)))
 }
 
-fn is_lake_clear(layout: Valley) -> Bool {
-  (mountains, lake) = scenery.rough_ground(layout)
-  lake.overlap_with(mountains + built_areas(layout) + labels.areas(layout, labels.least_size))
+fn is_lake_clear(valley: Valley) -> Bool {
+  (mountains, lake) = scenery.rough_ground(valley)
+  lake.overlap_with(mountains + built_areas(valley) + labels.areas(valley, labels.least_size))
     == 0.0
 }

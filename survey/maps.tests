@@ -4,7 +4,7 @@ test "a map of each size can be drawn, and the same seed draws the same one" {
   maps = [1, 1].map(seed => {
     var rng = random.new(seed)
     loop {
-      if draw(edit rng, size, most_hidden: 2) is some(layout) { return layout }
+      if draw(edit rng, size, most_hidden: 2) is some(valley) { return valley }
     }
   })
 

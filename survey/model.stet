@@ -9,17 +9,17 @@ data Arrival { minute: Int, village: Int, loudness: Loudness }
 // Who hears each bell, if it rings at midnight.
 pub type Earshot { tower: List<Arrival>, villages: List<List<Arrival>> }
 
-pub fn Earshot.new(layout: Valley) -> Earshot {
+pub fn Earshot.new(valley: Valley) -> Earshot {
   Earshot {
-    tower: arrivals_from(layout, layout.tower, :great),
-    villages: layout.villages.map(it => arrivals_from(layout, it.place, :small)),
+    tower: arrivals_from(valley, valley.tower, :great),
+    villages: valley.villages.map(it => arrivals_from(valley, it.place, :small)),
   }
 }
 
-fn arrivals_from(layout: Valley, bell: Point, loudness: Loudness) -> List<Arrival> {
+fn arrivals_from(valley: Valley, bell: Point, loudness: Loudness) -> List<Arrival> {
   var found = List<Arrival>()
-  for i, village in layout.villages {
-    minute = layout.delay(bell, village.place) else continue
+  for i, village in valley.villages {
+    minute = valley.delay(bell, village.place) else continue
     found.push(Arrival { minute, village: i, loudness })
   }
 
@@ -29,8 +29,8 @@ fn arrivals_from(layout: Valley, bell: Point, loudness: Loudness) -> List<Arriva
 // All that a midnight hands on to the next day. The sounds are in the order that they were rung.
 pub type Night { pub readonly noons: List<TimeOfDay>, in_the_air: List<Arrival> = [] }
 
-pub fn Night.new(layout: Valley) -> Night {
-  Night { noons: layout.villages.map(it => it.first_noon) }
+pub fn Night.new(valley: Valley) -> Night {
+  Night { noons: valley.villages.map(it => it.first_noon) }
 }
 
 pub fn Night.spread(self) -> Int { clock.span_of(@noons).length }

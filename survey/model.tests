@@ -6,12 +6,12 @@ test "the model has the game's noons each night, whatever the first ones and the
   first_noons: List<TimeOfDay>,
   rings: List<TimeOfDay?>,
 ) {
-  var layout = level.valley()
-  for i in 0..min(first_noons.size, layout.villages.size) {
-    layout.villages[i].first_noon = first_noons[i]
+  var valley = level.valley()
+  for i in 0..min(first_noons.size, valley.villages.size) {
+    valley.villages[i].first_noon = first_noons[i]
   }
 
-  var played = Week(layout), night = Night(layout)
+  var played = Week(valley), night = Night(valley)
   for ring in rings {
     if played.outcome != :undecided { break }
     if ring is some(time) {
@@ -20,7 +20,7 @@ test "the model has the game's noons each night, whatever the first ones and the
     }
 
     played = played.tonight()
-    night = night.next(Earshot(layout), ring)
+    night = night.next(Earshot(valley), ring)
     expect night.noons == played.noons
   }
 }

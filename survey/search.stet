@@ -23,13 +23,13 @@ pub fn rings_every(minutes: Int) -> Rings {
 // The wins of the first day that has any, from the closest. Each night the search keeps the `width`
 // closest lines, so a width of 1 is a player who always takes the lowest "Ring now".
 pub fn quickest_wins(
-  layout: Valley,
+  valley: Valley,
   choices: Rings,
   width: Int,
   days: Int = days_per_week,
 ) -> List<Rings> {
-  earshot = Earshot(layout)
-  var lines: List<Line> = [Line { rings: [], night: Night(layout), spread: 0 }]
+  earshot = Earshot(valley)
+  var lines: List<Line> = [Line { rings: [], night: Night(valley), spread: 0 }]
   for _ in 0..days {
     var ranked = List<(Int, Int, Int)>()
     for i, line in lines {
@@ -57,20 +57,20 @@ pub fn quickest_wins(
 }
 
 // Of these wins, the one that a player is likeliest to copy, if most of their tries would win too.
-pub fn steadiest(layout: Valley, wins: [Rings]) -> List<RingTime>? {
+pub fn steadiest(valley: Valley, wins: [Rings]) -> List<RingTime>? {
   // A day's first hour is gone before a player has looked at the dial.
   ways = wins
     .filter(rings => rings.all(ring => ring is some(time) and time >= 60))
     .map(rings => rings.filter_map(ring => RingTime.of(try ring)))
-  earshot = Earshot(layout)
-  way = try ways.max_by(it => wins_with_slips(layout, earshot, it))
-  if wins_with_slips(layout, earshot, way) * 4 >= tries * 3 { way } else { none }
+  earshot = Earshot(valley)
+  way = try ways.max_by(it => wins_with_slips(valley, earshot, it))
+  if wins_with_slips(valley, earshot, way) * 4 >= tries * 3 { way } else { none }
 }
 
-fn wins_with_slips(layout: Valley, earshot: Earshot, way: [RingTime]) -> Int {
+fn wins_with_slips(valley: Valley, earshot: Earshot, way: [RingTime]) -> Int {
   var rng = random.new(1), wins = 0
   for _ in 0..tries {
-    var night = Night(layout)
+    var night = Night(valley)
     for time in way {
       night = night.next(earshot, TimeOfDay.of(time + rng.between(-slip, slip)))
     }

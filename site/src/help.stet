@@ -12,11 +12,11 @@ import ./words { duration }
 pub data Earshot { village: Text, delay: Text, neighbors: Text }
 pub Earshot is fields.Fields
 
-fn earshot_of(layout: Valley, village: Village) -> Earshot {
-  heard = layout.villages.filter(other => layout.carries(other.place, village.place))
+fn earshot_of(valley: Valley, village: Village) -> Earshot {
+  heard = valley.villages.filter(other => valley.carries(other.place, village.place))
   Earshot {
     village: village.name,
-    delay: layout.delay(layout.tower, village.place).map(duration) else "never",
+    delay: valley.delay(valley.tower, village.place).map(duration) else "never",
     neighbors: if heard.is_empty() { "nobody" } else { heard.map(other => other.name).join(", ") },
   }
 }
@@ -30,7 +30,7 @@ pub view Help(on.close) {
     <div class="columns">
       <Rules/>
       <div class="stack">
-        <EarshotTable layout={game.current.valley}/>
+        <EarshotTable valley={game.current.valley}/>
         <shortcuts.Sheet class="wide-only" commands={keyboard.commands}/>
       </div>
     </div>
@@ -79,8 +79,8 @@ view Rules() {
   </div>
 }
 
-view EarshotTable(layout: Valley) {
-  live rows = layout.villages.map(village => earshot_of(layout, village))
+view EarshotTable(valley: Valley) {
+  live rows = valley.villages.map(village => earshot_of(valley, village))
   live columns = [
     data_table.column("village", "Village", sortable: false),
     data_table.column("delay", "Hears you", sortable: false),

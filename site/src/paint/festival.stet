@@ -13,15 +13,15 @@ pub const strokes = [0, 70, 140]
 
 const lanterns_in_all = 70
 
-pub fn paint(pen: Pen, layout: Valley, minutes: Int) {
+pub fn paint(pen: Pen, valley: Valley, minutes: Int) {
   var rng = random.new(12)
-  for i, village in layout.villages {
+  for i, village in valley.villages {
     for rung_at in strokes.filter(it => 0 < minutes - it <= longest_flight) {
       peal = Peal { bell: :village(i), from: village.place, rung_at }
-      ripples.paint_ring(pen, peal, minutes - rung_at, layout.ridges)
+      ripples.paint_ring(pen, peal, minutes - rung_at, valley.ridges)
     }
 
-    for _ in 0..lanterns_in_all / layout.villages.size {
+    for _ in 0..lanterns_in_all / valley.villages.size {
       released = rng.float() * 200.0
       sideways = rng.normal() * 95.0
       journey = xy(sideways, -35.0 - rng.float() * F64(village.place.y) * 0.8)

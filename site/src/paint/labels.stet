@@ -20,17 +20,17 @@ pub fn delay_spot(tower: Point, place: Point) -> Spot {
   spot_of(tower) * 0.55 + spot_of(place) * 0.45
 }
 
-pub fn areas(layout: Valley, size: F64) -> List<Area> {
+pub fn areas(valley: Valley, size: F64) -> List<Area> {
   // A narrow map leaves out the word "noon", and most of the padding.
   is_narrow = size > name_size(600.0)
   var found = List<Area>()
-  for village in layout.villages {
+  for village in valley.villages {
     name = xy(0.62 * F64(village.name.size) + (if is_narrow { 3.4 } else { 6.7 }), 1.65)
     found.push(Area { middle: name_spot(village.place), size: name * size })
-    minutes = layout.delay(layout.tower, village.place) else continue
+    minutes = valley.delay(valley.tower, village.place) else continue
     across = 0.5 * F64(duration(minutes).size)
     delay = if is_narrow { xy(across + 1.1, 1.2) } else { xy(across + 1.4, 1.4) }
-    found.push(Area { middle: delay_spot(layout.tower, village.place), size: delay * size })
+    found.push(Area { middle: delay_spot(valley.tower, village.place), size: delay * size })
   }
 
   found

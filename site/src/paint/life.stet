@@ -46,15 +46,15 @@ fn paint_night(pen: Pen, dark: F64) {
 }
 
 // A dotted line joins each two bells that no ridge stands between.
-fn paint_earshot(pen: Pen, layout: Valley) {
-  for i, village in layout.villages {
+fn paint_earshot(pen: Pen, valley: Valley) {
+  for i, village in valley.villages {
     place = spot_of(village.place)
-    if layout.carries(layout.tower, village.place) {
-      line(pen, [spot_of(layout.tower), place], "#fff3b8", 3.2, dashes: [0.1, 9.0])
+    if valley.carries(valley.tower, village.place) {
+      line(pen, [spot_of(valley.tower), place], "#fff3b8", 3.2, dashes: [0.1, 9.0])
     }
 
-    for other in layout.villages[..i] {
-      if not layout.carries(other.place, village.place) { continue }
+    for other in valley.villages[..i] {
+      if not valley.carries(other.place, village.place) { continue }
       line(pen, [spot_of(other.place), place], "#4d4030b0", 2.8, dashes: [0.1, 7.0])
     }
   }

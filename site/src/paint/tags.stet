@@ -48,9 +48,9 @@ pub fn lay_out(shown: Week, size: F64) -> List<Tag> {
 }
 
 // What a tag should leave in sight: the labels, the steeples and the tower.
-pub fn fixtures(layout: Valley, size: F64) -> List<Area> {
-  bells = layout.villages.map(it => it.place) + [layout.tower]
-  labels.areas(layout, size)
+pub fn fixtures(valley: Valley, size: F64) -> List<Area> {
+  bells = valley.villages.map(it => it.place) + [valley.tower]
+  labels.areas(valley, size)
     + bells.map(it => Area { middle: spot_of(it) - xy(0.0, 22.0), size: xy(44.0, 84.0) })
 }
 

@@ -6,10 +6,10 @@ import ./week { Week }
 
 fn later_levels() -> List<Level> { Level.all[7..].list() }
 
-fn bells(layout: Valley) -> List<Point> { layout.villages.map(it => it.place) + [layout.tower] }
+fn bells(valley: Valley) -> List<Point> { valley.villages.map(it => it.place) + [valley.tower] }
 
-fn hidden_names(layout: Valley) -> List<Text> {
-  layout.villages.filter(it => not layout.carries(layout.tower, it.place)).map(it => it.name)
+fn hidden_names(valley: Valley) -> List<Text> {
+  valley.villages.filter(it => not valley.carries(valley.tower, it.place)).map(it => it.name)
 }
 
 test "there are a hundred valleys, and par climbs from 3 to 6 after the seventh" {
@@ -26,13 +26,13 @@ test "there are ten or more of each size from three to seven, and twenty with a 
 }
 
 // Mirroring, turning or moving a map leaves its distances as they were.
-fn shape_of(layout: Valley) -> List<Int> {
-  bells(layout).flat_map(a => bells(layout).map(b => land.travel_minutes(a, b))).sorted()
+fn shape_of(valley: Valley) -> List<Int> {
+  bells(valley).flat_map(a => bells(valley).map(b => land.travel_minutes(a, b))).sorted()
 }
 
 // Setting every clock on alike, or reading them all backward, leaves their gaps as they were.
-fn gaps_of(layout: Valley) -> List<Int> {
-  noons = layout.villages.map(it => it.first_noon)
+fn gaps_of(valley: Valley) -> List<Int> {
+  noons = valley.villages.map(it => it.first_noon)
   noons.flat_map(a => noons.map(b => clock.reading(a, b).abs())).sorted()
 }
 
@@ -44,22 +44,22 @@ test "no valley has another's title, map or noons, even mirrored or retimed" {
 
 test "a ridge hides some bell, the tower's time can get to everyone, and the hint names who's hidden" {
   level = each(later_levels())
-  layout = level.valley()
-  places = layout.villages.map(it => it.place)
-  expect bells(layout).any(bell => places.any(it => not land.is_clear(layout.ridges, bell, it)))
+  valley = level.valley()
+  places = valley.villages.map(it => it.place)
+  expect bells(valley).any(bell => places.any(it => not land.is_clear(valley.ridges, bell, it)))
 
-  var reached: List<Point> = [layout.tower]
+  var reached: List<Point> = [valley.tower]
   for _ in places {
     reached.append(
       places.filter(
-        place => not reached.has(place) and reached.any(it => layout.carries(it, place))
+        place => not reached.has(place) and reached.any(it => valley.carries(it, place))
       )
     )
   }
 
   expect reached.size == places.size + 1
 
-  hidden = hidden_names(layout)
+  hidden = hidden_names(valley)
   expect level.hint().starts_with("{hidden.join(" and ")} can't hear you.") == (hidden.size > 0)
   expect level.hint().contains("can't hear") == (hidden.size > 0)
 }
