@@ -2,16 +2,13 @@
 import icons { Icon }
 import ./game
 import ./pace
-import ./rules/week { day_of }
 import ./words { clock_time, day_names, duration }
 
 pub view Readings() {
-  // A week ends on the stroke of midnight, which is shown as the end of its last day.
-  live day = day_of(game.current.now) - (if game.is_over { 1 } else { 0 })
   live time = if game.is_over { "24:00" } else { clock_time(game.current.now) }
 
   <dl class="readings">
-    <div><dt id="day">{day_names[@day]}</dt><dd id="time">{@time}</dd></div>
+    <div><dt id="day">{day_names[game.current.today()]}</dt><dd id="time">{@time}</dd></div>
     if game.is_watching {
       <div class="watching"><dt class="sr-only">"This week"</dt><dd>"Watching"</dd></div>
     }
@@ -20,7 +17,7 @@ pub view Readings() {
 }
 
 pub view Rope() {
-  live day = day_of(game.current.now)
+  live day = game.current.today()
 
   // A disabled button would drop the focus, so this one only says that it is.
   <button id="rope" class="rope" aria-disabled={not game.can_ring} on.click={game.ring()}>

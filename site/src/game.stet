@@ -15,6 +15,13 @@ pub live current = session.play.week
 pub live is_over = session.play.week.outcome != :undecided
 pub live is_watching = session.play.is_watched
 pub live can_ring = pace.is_under_way and session.play.can_ring()
+
+pub live days_to_win: Int? = if session.play.week.outcome == :together {
+  session.play.days_to_win()
+} else {
+  none
+}
+
 pub live ahead = forecast.of(@current)
 
 pub fn begin_afresh(chosen: Level, is_watched: Bool = false) {

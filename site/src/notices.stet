@@ -42,37 +42,40 @@ pub view Welcome() {
 
 pub view Result() {
   live spread = duration(game.current.spread())
-  live days = game.current.nightly_spreads.size
 
   <section class="result" role="alert">
-    if game.is_watching {
-      <p>
-        <strong>"That's how."</strong>
-        "Ringing at {game.level.way().map(clock_time).join(", ")} brought the noons within {@spread} of"
-        " each other in {@days} days."
-      </p>
-      <button class="primary" on.click={game.begin_afresh(game.level)}>"Your turn"</button>
-    } else if game.current.outcome == :together {
-      <p>
-        <strong>"The valley agrees. " <Stars count={game.level.stars(@days)}/></strong>
-        "The noons came within {@spread} of each other in {@days} days. Par is {game.level.par}."
-      </p>
-      <footer class="row">
-        <button on.click={game.begin_afresh(game.level)}>"Play again"</button>
-        if @days > game.level.par { <button on.click={show_how()}>"Show me how"</button> }
-        if game.level.next() is some(next) {
-          <button class="primary" on.click={game.begin_or_bring_back(next)}>"Next valley"</button>
-        }
-      </footer>
-    } else {
-      <p>
-        <strong>"Still arguing."</strong>
-        "The week ended with the noons {@spread} apart, and they had to be within {close_enough}m."
-      </p>
-      <footer class="row">
-        <button on.click={show_how()}>"Show me how"</button>
-        <button class="primary" on.click={game.begin_afresh(game.level)}>"Try again"</button>
-      </footer>
+    match game.days_to_win {
+      some(days) if game.is_watching => {
+        <p>
+          <strong>"That's how."</strong>
+          "Ringing at {game.level.way().map(clock_time).join(", ")} brought the noons within {@spread} of"
+          " each other in {days} days."
+        </p>
+        <button class="primary" on.click={game.begin_afresh(game.level)}>"Your turn"</button>
+      }
+      some(days) => {
+        <p>
+          <strong>"The valley agrees. " <Stars count={game.level.stars(days)}/></strong>
+          "The noons came within {@spread} of each other in {days} days. Par is {game.level.par}."
+        </p>
+        <footer class="row">
+          <button on.click={game.begin_afresh(game.level)}>"Play again"</button>
+          if days > game.level.par { <button on.click={show_how()}>"Show me how"</button> }
+          if game.level.next() is some(next) {
+            <button class="primary" on.click={game.begin_or_bring_back(next)}>"Next valley"</button>
+          }
+        </footer>
+      }
+      none => {
+        <p>
+          <strong>"Still arguing."</strong>
+          "The week ended with the noons {@spread} apart, and they had to be within {close_enough}m."
+        </p>
+        <footer class="row">
+          <button on.click={show_how()}>"Show me how"</button>
+          <button class="primary" on.click={game.begin_afresh(game.level)}>"Try again"</button>
+        </footer>
+      }
     }
   </section>
 }

@@ -34,7 +34,7 @@ fn Axes.plot(self, marks: [Mark]) -> List<Spot> {
 }
 
 pub fn paint(pen: Pen, shown: Week, ahead: Forecast, is_close_up: Bool) {
-  tonight = ahead.rung else ahead.silent
+  tonight = ahead.tonight()
   ((first_day, last_day), (low, high), step) = if is_close_up {
     // Making room for a ring that would scatter the noons would squash the finish again.
     closer = if tonight.spread() <= ahead.silent.spread() { tonight } else { ahead.silent }
@@ -48,9 +48,9 @@ pub fn paint(pen: Pen, shown: Week, ahead: Forecast, is_close_up: Bool) {
   begin_picture(pen, width)
   paint_grid(pen, axes)
   if is_close_up { paint_band(pen, axes, shown) }
-  for peal in shown.peals.filter(it => it.bell == :tower and it.rung_at >= axes.start()) {
-    line(pen, [axes.at(peal.rung_at, low), axes.at(peal.rung_at, high)], faded(gold, 0.4), 1.0)
-    disc(pen, axes.at(peal.rung_at, low), 3.5, gold)
+  for rung_at in shown.rings().filter(it => it >= axes.start()) {
+    line(pen, [axes.at(rung_at, low), axes.at(rung_at, high)], faded(gold, 0.4), 1.0)
+    disc(pen, axes.at(rung_at, low), 3.5, gold)
   }
 
   for i in 0..shown.noons.size {

@@ -26,7 +26,7 @@ pub fn paint(pen: Pen, shown: Week, ahead: Forecast) {
   for radius in tracks { arc(pen, center, radius, 0.0, tau, "#ffffff16", 1.0) }
   paint_hand(pen, shown.time())
 
-  tonight = ahead.rung else ahead.silent
+  tonight = ahead.tonight()
   bead = min(10.0, gap * 0.55)
   for i, radius in tracks {
     paint_pull(pen, shown.noons[i], tonight.noons[i], radius, bead, village_color(i))

@@ -61,7 +61,7 @@ fn paint_earshot(pen: Pen, valley: Valley) {
 }
 
 fn swing(shown: Week) -> F64 {
-  peal = shown.peals.last_where(it => it.bell == :tower) else return 0.0
-  age = F64(shown.now - peal.rung_at)
+  rung_at = shown.rings().last() else return 0.0
+  age = F64(shown.now - rung_at)
   0.8 * (age / 7.0).sin() * (-age / 60.0).exp()
 }

@@ -4,7 +4,7 @@
 // times run on past 24:00 and below 00:00. They're worked back from the present, so that noons that
 // are close now are drawn close, whichever way round the clock they came.
 import ./clock { TimeOfDay, minutes_per_day }
-import ./week { Nudge, Week, close_enough, day_of, leads_to }
+import ./week { Nudge, Week, close_enough, leads_to }
 
 part proofs/drift
 
@@ -79,12 +79,8 @@ pub fn extent(current: Week, later: Week) -> (Int, Int) {
   (low.floor_div(axis_step) * axis_step, high.ceil_div(axis_step) * axis_step)
 }
 
-// The first day of a close-up and its last. A week that's over ends on the last day that was
-// played.
-pub fn close_up_days(current: Week) -> (Int, Int) {
-  today = day_of(current.now) - (if current.outcome == :undecided { 0 } else { 1 })
-  (max(today - 1, 0), today)
-}
+// The first day of a close-up and its last.
+pub fn close_up_days(current: Week) -> (Int, Int) { (max(current.today() - 1, 0), current.today()) }
 
 // The part of a line from this minute on.
 pub fn since(marks: [Mark], minute: Int) -> List<Mark> {

@@ -10,6 +10,9 @@ pub fn of(current: Week) -> Forecast {
   Forecast { silent: current.tonight(), rung: if trial.ring() { trial.tonight() } else { none } }
 }
 
+// The midnight that the pictures look ahead to: the one after a ring now, if there's one to give.
+pub fn Forecast.tonight(self) -> read Week { @rung else @silent }
+
 // Whether a ring now would still be on its way to some village at midnight.
 pub fn lands_after_midnight(current: Week) -> Bool {
   valley = current.valley
@@ -33,7 +36,7 @@ pub fn landings(current: Week, village: Int) -> List<Int> {
   if current.outcome != :undecided { return [] }
   valley = current.valley
   delay = valley.delay(valley.tower, valley.villages[village].place) else return []
-  var minutes = current.peals.filter(it => it.bell == :tower).map(it => it.rung_at + delay)
+  var minutes = current.rings().map(rung_at => rung_at + delay)
   if current.can_ring() { minutes.push(current.now + delay) }
   minutes.filter(minute => current.now < minute <= minutes_per_week)
 }

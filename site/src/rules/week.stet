@@ -132,6 +132,11 @@ pub fn Week.new(valley: Valley) -> Week {
 
 pub fn Week.time(self) -> TimeOfDay { time_of_day(@now) }
 
+// A week ends on the stroke of midnight, which counts as the end of its last day.
+pub fn Week.today(self) -> Int {
+  day_of(@now) - (if @outcome == :undecided { 0 } else { 1 })
+}
+
 pub fn Week.spread(self) -> Int { clock.span_of(@noons).length }
 
 // When the tower was rung on a day, if it was.
