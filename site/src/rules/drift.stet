@@ -70,13 +70,7 @@ pub fn extent(current: Week, later: Week) -> (Int, Int) {
 
   span = clock.span_of(current.noons)
   room = if current.outcome == :undecided { headroom } else { margin }
-  var low = span.start - room, high = span.start + span.length + room
-  for village in 0..current.noons.size {
-    (low, high) = widened(low, high, past(current, village))
-    (low, high) = widened(low, high, future(current, later, village))
-  }
-
-  (low.floor_div(axis_step) * axis_step, high.ceil_div(axis_step) * axis_step)
+  fitted(current, later, 0, (span.start - room, span.start + span.length + room), axis_step)
 }
 
 // The first day of a close-up and its last.
@@ -117,13 +111,38 @@ pub fn close_up_extent(current: Week, later: Week) -> (Int, Int) {
   }
 
   from = close_up_days(current).0 * minutes_per_day
-  var low = band(current).0 - margin, high = band(current).1 + margin
+  (bottom, top) = band(current)
+  fitted(current, later, from, (bottom - margin, top + margin), close_up_step)
+}
+
+// Widens an axis to take in every line from a minute on, and rounds its ends out to whole steps.
+fn fitted(current: Week, later: Week, from: Int, least: (Int, Int), step: Int) -> (Int, Int) {
+  require later.noons.size == current.noons.size and step > 0
+  claim result.0 <= least.0 and least.1 <= result.1
+  claim every village in 0..current.noons.size {
+    every mark in since(past(current, village), from) { result.0 < mark.noon < result.1 }
+  }
+
+  claim every village in 0..current.noons.size {
+    every mark in future(current, later, village) { result.0 < mark.noon < result.1 }
+  }
+
+  var low = least.0, high = least.1
   for village in 0..current.noons.size {
+    invariant every done in 0..village {
+      every mark in since(past(current, done), from) { low < mark.noon < high }
+    }
+
+    invariant every done in 0..village {
+      every mark in future(current, later, done) { low < mark.noon < high }
+    }
+
     (low, high) = widened(low, high, since(past(current, village), from))
     (low, high) = widened(low, high, future(current, later, village))
   }
 
-  (low.floor_div(close_up_step) * close_up_step, high.ceil_div(close_up_step) * close_up_step)
+  prove low.floor_div(step) * step <= low and high <= high.ceil_div(step) * step
+  (low.floor_div(step) * step, high.ceil_div(step) * step)
 }
 
 fn widened(low: Int, high: Int, marks: [Mark]) -> (Int, Int) {
@@ -154,6 +173,7 @@ fn steps(played: Week, village: Int, first: Mark) -> List<Mark> {
   spec last_noon = played.noons[village]
   spec is_whole = first.minute == 0 and label(first.noon) == first_noon
   claim result.size >= 2 and result[0] == first
+  claim every mark in result { mark.minute >= min(first.minute, 0) }
   claim result.last() == Mark { minute: played.now, noon: result[result.size - 2].noon }
   claim if is_whole { label(result[result.size - 1].noon) == last_noon }
   claim if is_whole {
