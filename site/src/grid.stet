@@ -2,9 +2,10 @@
 import widgets/dialog
 import widgets/list_keys
 import ./game
-import ./picker { KeepPaused, Stars }
+import ./keep_paused { KeepPaused }
 import ./records
 import ./rules/levels { Level }
+import ./stars { Stars }
 
 // Digits that come closer together than this are one number.
 const longest_gap_ms = 1000.0

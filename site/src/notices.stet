@@ -4,8 +4,8 @@ import ./address
 import ./game
 import ./kept
 import ./pace
-import ./picker { Stars }
 import ./rules/week { close_enough }
+import ./stars { Stars }
 import ./words { clock_time, duration }
 
 fn start() {

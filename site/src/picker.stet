@@ -3,11 +3,18 @@ import widgets/menus
 import ./address
 import ./game
 import ./grid { ValleyGrid }
-import ./kept
+import ./keep_paused { KeepPaused }
 import ./keyboard
-import ./pace
 import ./records
 import ./rules/levels { Level }
+import ./stars { Stars }
+
+var is_open = false
+
+// The open list has its own uses for Space and for letters, so the game mustn't hear them.
+fn keep_from_game(event: KeyEvent) {
+  if @is_open { event.stop_propagation() }
+}
 
 // The button opens its list at any letter, even one that's meant for the game.
 fn offer_to_game(event: KeyEvent) {
@@ -24,45 +31,41 @@ fn choose(level: Level) {
 pub view ValleyPicker() {
   var shows_grid = false
 
-  <menus.Select id="valleys" popup_label="Valleys" on.keydown={offer_to_game(event)}>
-    view label() { <span>"{game.level.number()}. {game.level.title}"</span> }
-    <KeepPaused/>
-    for level in Level.all[..levels.drawn_by_hand] {
-      <menus.Option selected={level == game.level} on.click={choose(level)}>
-        <Stars count={records.stars_in(level)}/>
-        "{level.number()}. {level.title}"
-      </menus.Option>
-    }
-    <menus.Option
-      selected={game.level.number() > levels.drawn_by_hand}
-      on.click={@shows_grid = true}
-    >
-      "More valleys"
-    </menus.Option>
-  </menus.Select>
-  if @shows_grid {
-    <ValleyGrid
-      on.choose={
-        @shows_grid = false
-        choose(value)
+  <div class="picker" on.keydown={keep_from_game(event)}>
+    <menus.Select id="valleys" popup_label="Valleys" on.keydown={offer_to_game(event)}>
+      view label() { <span>"{game.level.number()}. {game.level.title}"</span> }
+      <NoteOpen/>
+      <KeepPaused/>
+      for level in Level.all[..levels.drawn_by_hand] {
+        <menus.Option selected={level == game.level} on.click={choose(level)}>
+          <Stars count={records.stars_in(level)}/>
+          "{level.number()}. {level.title}"
+        </menus.Option>
       }
-      on.close={@shows_grid = false}
-    />
-  }
+      <menus.Option
+        selected={game.level.number() > levels.drawn_by_hand}
+        on.click={@shows_grid = true}
+      >
+        "More valleys"
+      </menus.Option>
+    </menus.Select>
+    if @shows_grid {
+      <ValleyGrid
+        on.choose={
+          @shows_grid = false
+          choose(value)
+        }
+        on.close={@shows_grid = false}
+      />
+    }
+  </div>
 }
 
-// The list says nothing when it opens, but its contents are only drawn while it's open.
-pub view KeepPaused() {
-  task pause {
-    // The list stays open if a screen reader moves the focus to a control that resumes the week.
-    restart on pace.state
-
-    kept.pause_and_keep()
+// The list says nothing when it opens or closes, but its contents are only drawn while it's open.
+view NoteOpen() {
+  task note {
+    @is_open = true
+    on_exit(() => @is_open = false)
+    await until not @is_open
   }
-}
-
-pub view Stars(count: Int) {
-  <span class="stars" role="img" aria-label="{count} of 3 stars">
-    {"★".repeat(count)}<span>{"☆".repeat(3 - count)}</span>
-  </span>
 }

@@ -24,13 +24,7 @@ pub view Toolbar() {
         if records.best_in(game.level) is some(days) { " · Best {days.with_noun("day", "days")}" }
       </p>
     </div>
-    // The list has its own uses for Space and for letters, so the game mustn't hear them.
-    <div
-      class="picker"
-      on.keydown={if not Window.find("[role=option]", "").is_empty() { event.stop_propagation() }}
-    >
-      <ValleyPicker/>
-    </div>
+    <ValleyPicker/>
     <Tool label="Start over" on.click={game.begin_afresh(game.level)}>
       <Icon name={icons.rotate_ccw}/>
     </Tool>
