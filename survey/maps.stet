@@ -12,7 +12,12 @@ import /site/src/rules/valley { Valley, Village }
 // Until the villages have names, each is given room for the longest.
 const longest_name = "Eightsby"
 const longest_tag = "1h 07m earlier"
-const letter_sizes = [labels.least_size, labels.name_size(600.0), labels.greatest_size]
+
+const letter_sizes = [
+  labels.least_size,
+  labels.name_size(labels.narrow_below),
+  labels.greatest_size,
+]
 
 // The villages come from west to east, with no names or noons of their own yet. Up to
 // `most_hidden` of them can't hear the tower.
@@ -138,10 +143,17 @@ fn built_areas(valley: Valley) -> List<Area> {
     + [buildings.tower_area(spot_of(valley.tower))]
 }
 
+// A tag soon goes, and only keeps off the steeple itself. A label stays, so the survey keeps it
+// further from the sides and the tip, and lets it come nearer the foot, where there's only a door.
+// Another size here would draw other maps than those of the atlas.
+fn face_area(bell: Point) -> Area {
+  steeple = buildings.steeple_area(spot_of(bell))
+  Area { middle: steeple.middle - xy(0.0, 3.0), size: steeple.size + xy(12.0, 0.0) }
+}
+
 // No label leaves the map or covers another, and none hides a clock or the great bell.
 fn are_labels_clear(valley: Valley, letter_size: F64) -> Bool {
-  faces =
-    bells(valley).map(it => Area { middle: spot_of(it) - xy(0.0, 25.0), size: xy(56.0, 84.0) })
+  faces = bells(valley).map(face_area)
   areas = labels.areas(valley, letter_size)
   every i, area in areas {
     area.is_on_map(margin: 2.0) and area.overlap_with(faces) + area.overlap_with(areas[..i]) == 0.0

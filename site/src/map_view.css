@@ -14,7 +14,7 @@ canvas {
   height: 100%;
 }
 
-/* paint/labels.stet follows these sizes, to letter the tags alike and keep them clear. */
+/* paint/labels.stet names the sizes below that it follows, to letter the tags alike and keep them clear. */
 .label {
   position: absolute;
   translate: -50% -50%;

@@ -19,6 +19,15 @@ pub fn tower_area(place: Spot) -> Area {
   Area { middle: place - xy(0.0, 16.5), size: xy(80.0, 109.0) }
 }
 
+// A steeple alone, from the tip of its spire to just under its foot, and a little wider than its
+// clock. It serves for the tower too, where it takes in the great bell.
+pub const spire_height = 64.0
+pub const steeple_size = xy(44.0, spire_height + 20.0)
+
+pub fn steeple_area(place: Spot) -> Area {
+  Area { middle: place + xy(0.0, steeple_size.y / 2.0 - spire_height), size: steeple_size }
+}
+
 pub fn paint_village(pen: Pen, place: Spot, color: Str) {
   oval(pen, place + xy(2.0, 14.0), 68.0, 21.0, "#dccfa2e0")
   for offset in cottages { paint_cottage(pen, place + offset) }

@@ -7,7 +7,7 @@ import ../rules/valley { Valley }
 import ../rules/week { Week }
 import ./buildings
 import ./colors { gold, village_color }
-import ./shapes { Pen, begin_picture, box, faded, glow, line }
+import ./shapes { Pen, begin_picture, box, faded, glow, line, map_cover_height }
 import ./ripples
 import ./spot { spot_of, xy }
 
@@ -41,7 +41,7 @@ fn darkness(shown: Week) -> F64 {
 fn paint_night(pen: Pen, dark: F64) {
   twilight = 6.0 * dark * (1.0 - dark).powi(2)
   for color in [faded("#ff8a4a", twilight * 0.16), faded("#04105e", dark * 0.66)] {
-    box(pen, xy(0.0, 0.0), F64(land.width), F64(land.height) + 2.0, color)
+    box(pen, xy(0.0, 0.0), F64(land.width), map_cover_height, color)
   }
 }
 

@@ -6,7 +6,7 @@ import ../rules/valley { Peal }
 import ../rules/week { Nudge, Week }
 import ./colors { bell_color, ink }
 import ./labels
-import ./shapes { Pen, arc, box, caption, faded, trace_path }
+import ./shapes { Pen, arc, box, caption, faded, map_cover_height, trace_path }
 import ./spot { spot_of, xy }
 import ./tags { Tag }
 
@@ -46,7 +46,7 @@ pub fn paint_ring(pen: Pen, peal: Peal, age: Int, ridges: [Ridge]) {
 // Keeps the pen off the ground that a ridge hides from a bell.
 fn leave_out_shadow(pen: Pen, bell: Point, ridge: Ridge) {
   pen.begin_path()
-  pen.rect(0, 0, land.width, land.height + 2)
+  pen.rect(0, 0, land.width, map_cover_height)
   trace_path(pen, ridge.shadow(bell).map(corner => xy(F64(corner.x), F64(corner.y))))
   pen.clip(:evenodd)
 }

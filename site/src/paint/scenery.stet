@@ -4,7 +4,7 @@ import math { tau }
 import random { Rng }
 import ../rules/land { Ridge }
 import ../rules/valley { Valley }
-import ./shapes { Pen, begin_picture, box, disc, glow, oval, polygon }
+import ./shapes { Pen, begin_picture, box, disc, glow, map_cover_height, oval, polygon }
 import ./spot { Area, Spot, polar, spot_of, xy }
 
 const width = F64(land.width)
@@ -118,7 +118,7 @@ fn woods_and_flocks(clearings: [Spot], heights: [Spot], edit rng: Rng) -> List<P
 }
 
 fn paint_meadow(pen: Pen, edit rng: Rng) {
-  box(pen, xy(0.0, 0.0), width, height + 2.0, "#9dbf72")
+  box(pen, xy(0.0, 0.0), width, map_cover_height, "#9dbf72")
   for i in 0..70 {
     center = anywhere(edit rng)
     color = if i % 2 == 0 { "#cfdc8c" } else { "#6fa262" }

@@ -1,9 +1,15 @@
 // The few shapes that every picture is made of.
 import browser
 import math { tau }
+import ../rules/land
 import ./spot { Spot, xy }
 
 pub type Pen = CanvasRenderingContext2D
+
+// A map's canvas has a whole number of pixels and is scaled by its width, so it may run a little
+// past the land's foot. Whatever covers the map goes down this far, or the last row would be
+// missed.
+pub const map_cover_height = F64(land.height) + 2.0
 
 // Gives a canvas as many pixels as it covers on the screen. Returns true if that wiped it.
 pub fn fit_to_screen(canvas: HTMLCanvasElement) -> Bool {
