@@ -29,6 +29,18 @@ test "in every valley, ringing at the times that were shown gives the same noons
   expect played.week.outcome == :together and level.stars(played.days_to_win()) == 3
 }
 
+// Steps of ten minutes get to one minute of each of these spans, wherever the clock was paused.
+test "README.md's example wins Three Steeples in par, at any minute of the spans that it gives" {
+  var played = Play(:three_steeples)
+  for day, time in [each(580..590), each(400..410), each(220..230)] {
+    run_until(edit played, day * minutes_per_day + time)
+    expect played.ring()
+  }
+
+  run_until(edit played, 3 * minutes_per_day)
+  expect played.week.outcome == :together and played.days_to_win() == 3
+}
+
 test "pulling the rope changes nothing in a watched week" (level: Level, waits: List<TimeOfDay>) {
   var watched = Play(level, is_watched: true)
   for minutes in waits {
