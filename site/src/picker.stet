@@ -1,4 +1,5 @@
 // The list of valleys.
+import browser
 import widgets/menus
 import ./address
 import ./game
@@ -9,11 +10,13 @@ import ./records
 import ./rules/levels { Level }
 import ./stars { Stars }
 
-var is_open = false
+// The list says nothing when it opens or closes, but its options are only in the page while it's
+// open.
+var last_option: Element? = none
 
 // The open list has its own uses for Space and for letters, so the game mustn't hear them.
 fn keep_from_game(event: KeyEvent) {
-  if @is_open { event.stop_propagation() }
+  if @last_option is some(option) and option.is_connected { event.stop_propagation() }
 }
 
 // The button opens its list at any letter, even one that's meant for the game.
@@ -34,7 +37,6 @@ pub view ValleyPicker() {
   <div class="picker" on.keydown={keep_from_game(event)}>
     <menus.Select id="valleys" popup_label="Valleys" on.keydown={offer_to_game(event)}>
       view label() { <span>"{game.level.number()}. {game.level.title}"</span> }
-      <NoteOpen/>
       <KeepPaused/>
       for level in Level.all[..levels.drawn_by_hand] {
         <menus.Option selected={level == game.level} on.click={choose(level)}>
@@ -44,6 +46,7 @@ pub view ValleyPicker() {
       }
       <menus.Option
         selected={game.level.number() > levels.drawn_by_hand}
+        on.mount={@last_option = element}
         on.click={@shows_grid = true}
       >
         "More valleys"
@@ -59,13 +62,4 @@ pub view ValleyPicker() {
       />
     }
   </div>
-}
-
-// The list says nothing when it opens or closes, but its contents are only drawn while it's open.
-view NoteOpen() {
-  task note {
-    @is_open = true
-    on_exit(() => @is_open = false)
-    await until not @is_open
-  }
 }
