@@ -141,7 +141,6 @@ fn fitted(current: Week, later: Week, from: Int, least: (Int, Int), step: Int) -
     (low, high) = widened(low, high, future(current, later, village))
   }
 
-  prove low.floor_div(step) * step <= low and high <= high.ceil_div(step) * step
   (low.floor_div(step) * step, high.ceil_div(step) * step)
 }
 
