@@ -20,6 +20,22 @@ test "a day can be played with the keys alone" {
   expect read(tab, "#day") == "Tuesday"
 }
 
+test "README.md's example wins Three Steeples, pressed just as it says" {
+  set_time_limit(4m)
+  tab = open_game("/?valley=1")
+  start_week(tab)
+  for earliest in [580, 400, 220] {
+    wait_until(tab, earliest / 60 * 60 - 45)
+    tab.press("p")
+    while minute_shown(tab) < earliest { tab.press("right") }
+    tab.press("space")
+    day = read(tab, "#day")
+    while read(tab, "#day") == day and not tab.is_visible(css(".result")) { wait(1s) }
+  }
+
+  expect read(tab, "#day, .result strong") == "Wednesday | The valley agrees. ★★★"
+}
+
 test "the list of valleys keeps its own keys" {
   tab = open_game()
   start_week(tab)
