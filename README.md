@@ -165,7 +165,8 @@ under way, the page also opens as if nothing were kept, and says nothing.
 These hold for any valley and any play. They're about what the rules work out, and that the page shows
 it is only tested. No rule is left to a check at run time.
 
-- A ridge blocks just the paths that cross it or touch it, and sound takes as long either way.
+- A ridge blocks just the paths that cross it or touch it, in both directions, and sound takes as long
+  either way.
 - Every peal is heeded once by each other village that no ridge hides, in the minute that it arrives,
   unless the week ends first. No clock moves at any other time.
 - Each nudge has the direction and size given above, rounded down to a minute. A village's noon is its

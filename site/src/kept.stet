@@ -1,7 +1,8 @@
 // The week that the browser keeps from one visit to the next. game.stet says what has happened, and
 // this file alone decides what follows:
 //
-// - A week is kept after each move, every few minutes that it runs, and as its page leaves view.
+// - A week is kept at each start, pause, step and ring, every few minutes that it runs, and as its
+//   page goes out of view.
 // - It's forgotten when it ends or is given up, unless another tab has played since.
 // - It's brought back as the page opens, on going to its valley, and after Back or Forward.
 //
